@@ -1,0 +1,87 @@
+// What the stations observed. A day with no reading is missing, and nothing here fills it in.
+import time
+
+// Days are numbered, so that the day before is `day - 1`.
+pub type Day = time.DayNumber
+
+// Thousandths of a degree, a millimeter or an inch. Whole numbers keep ties exact.
+pub type Reading = Int where -140_000 <= it <= 2_000_000
+
+pub table Measure | label: Str {
+  high            | "high"
+  low             | "low"
+  rain            | "rain"
+}
+
+pub table Units | degrees: Str | depth: Str {
+  metric        | "°C"         | "mm"
+  us            | "°F"         | "in"
+}
+
+// One measure's readings at one station, from its first observed day to its last.
+pub type Series { pub readonly first: Day = 0, readings: Deque<Reading?> = Deque() }
+
+pub data Town { name: Text, highs: Series, lows: Series, rain: Series }
+
+pub fn date_of(day: Day) -> time.Date { time.Date.from_day_number(day) }
+
+pub fn Series.new() -> Series { Series {} }
+
+// Returns none if the day is missing.
+pub fn Series.at(self, day: Int) -> Reading? {
+  if @first <= day < @first + @readings.size { @readings[day - @first] } else { none }
+}
+
+// Days may come in any order.
+pub fn Series.put(edit self, day: Day, reading: Reading) {
+  if @readings.is_empty() { @first = day }
+  while day < @first {
+    @readings.push_front(none)
+    @first -= 1
+  }
+
+  while day >= @first + @readings.size { @readings.push_back(none) }
+  @readings[day - @first] = reading
+}
+
+// Returns the last observed day that isn't after `limit`.
+pub fn Series.latest_day(self, limit: Day) -> Day? {
+  for day in reverse @first..min(@first + @readings.size, limit + 1) {
+    if @at(day) is not none { return day }
+  }
+
+  none
+}
+
+pub fn Town.new(name: Str) -> Town {
+  Town { name, highs: Series(), lows: Series(), rain: Series() }
+}
+
+pub fn Town.series(self, measure: Measure) -> edit Series {
+  match measure {
+    :high => @highs
+    :low => @lows
+    :rain => @rain
+  }
+}
+
+// Returns the last day, up to `limit`, on which any of the towns observed anything.
+pub fn latest_day(towns: [Town], limit: Day) -> Day? {
+  towns
+    .flat_map(town => Measure.all.filter_map(measure => town.series(measure).latest_day(limit)))
+    .max()
+}
+
+test "a series keeps each reading on its day, in whatever order they come" (
+  entries: List<(u8, Reading)>,
+) {
+  var series = Series(), model = Map<Int, Reading>()
+  for (day, reading) in entries {
+    series.put(day, reading)
+    model[day] = reading
+  }
+
+  for day in -1..=256 { expect series.at(day) == model.get(day) }
+  expect series.first == (model.keys().min() else 0)
+  expect series.latest_day(100) == model.keys().filter(day => day <= 100).max()
+}

@@ -1,0 +1,120 @@
+// Reads station histories from CSV, and gathers them by town.
+import csv
+import printf
+import time
+import unicode
+import ./history { Day, Measure, Reading, Town, Units, date_of }
+
+type Thousandths = Decimal(3)
+
+pub data BadLine { line: Int, reason: Text }
+
+// The towns read so far, by `unicode.name_key`.
+pub type Archive { units: Units, towns: Map<Text, Town> }
+
+// Where each kind of cell is in a row.
+type Columns { date: Int, town: Int?, measures: List<(Measure, Int)> }
+
+pub fn Archive.new(units: Units) -> Archive { Archive { units, towns: Map() } }
+
+// Adds a file's readings. If it has no column for the town, they belong to `default_town`.
+pub fn Archive.add_file(edit self, text: Str, default_town: Str) {
+  {
+    var reader = csv.named_reader(text, ',')
+    reader.rename_columns(name => usual_heading(name.trim().lower_ascii()))
+    columns = find_columns(reader.names)
+    while reader.next() { @add_row(reader.row, reader.line, columns, default_town) }
+  } catch csv.ParseError(e) {
+    fail BadLine { line: e.line, reason: "{e.kind.message()}" }
+  }
+}
+
+// Returns the towns in alphabetical order.
+pub fn Archive.into_towns(take self) -> List<Town> {
+  var towns = List<Town>()
+  for _, town in take @towns { towns.push(town) }
+  towns.sort_by(town => unicode.name_key(town.name))
+  towns
+}
+
+// NOAA's daily summaries have their own names for the same columns.
+fn usual_heading(heading: Str) -> Text {
+  match heading {
+    "name" => "town"
+    "tmax" => "high"
+    "tmin" => "low"
+    "prcp" => "rain"
+    else => heading
+  }
+}
+
+fn find_columns(headings: [Text]) -> Columns {
+  date = headings.find("date") else fail BadLine { line: 1, reason: "there's no date column" }
+  measures =
+    Measure.all.filter_map(measure => headings.find(measure.label).map(at => (measure, at)))
+  if measures.is_empty() {
+    fail BadLine { line: 1, reason: "there's no high, low or rain column" }
+  }
+
+  // A station's id is used only if it has no name. Without either, stations would be mixed up.
+  Columns { date, town: headings.find("town") else headings.find("station"), measures }
+}
+
+fn Archive.add_row(edit self, cells: [Text], line: Int, columns: Columns, default_town: Str) {
+  // A spreadsheet often ends with rows that have only commas.
+  if cells.all(cell => cell.is_blank()) { return }
+
+  date = cells[columns.date].trim()
+  day = time.Date.parse(date)?.day_number()
+    else fail BadLine { line, reason: "\"{date}\" isn't a date such as 2027-01-09" }
+  name = unicode.trim(if columns.town is some(at) { cells[at] } else { default_town })
+  if name.is_empty() { fail BadLine { line, reason: "the town is blank" } }
+
+  units = @units
+  edit town =
+    @towns.get_or_insert_by(unicode.name_key(name), () => Town(printf.replace_control_chars(name)))
+  for (measure, at) in columns.measures {
+    cell = cells[at].trim()
+    if cell is "" | "M" | "NA" { continue }
+    add_reading(edit town, measure, day, parse_reading(cell, measure, units, line), line)
+  }
+}
+
+// Files may overlap, as long as they agree.
+fn add_reading(edit town: Town, measure: Measure, day: Day, reading: Reading, line: Int) {
+  if town.series(measure).at(day) is some(earlier) and earlier != reading {
+    reason = "{town.name} already has a different {measure.label} for {date_of(day)}"
+    fail BadLine { line, reason }
+  }
+
+  town.series(measure).put(day, reading)
+}
+
+fn parse_reading(cell: Str, measure: Measure, units: Units, line: Int) -> Reading {
+  // A trace is rain that was too little to measure.
+  if measure is :rain and cell == "T" { return 0 }
+
+  number = Thousandths.read(cell) else {
+    reason = "the {measure.label} \"{cell}\" isn't a number with at most three decimal places"
+    fail BadLine { line, reason }
+  }
+
+  (least, most) = possible_range(measure, units)
+  if not least * 1000 <= number.units <= most * 1000 {
+    unit = if measure is :rain { units.depth } else { units.degrees }
+    reason = "the {measure.label} {cell} isn't between {least} and {most} {unit}. "
+      + "Leave a missing reading blank, and check --units"
+    fail BadLine { line, reason }
+  }
+
+  number.units
+}
+
+// These lie just beyond the world's records. They keep a code for "missing", such as -9999 or 99.9,
+// from being announced as weather.
+table possible_range(measure: Measure, units: Units) -> (Int, Int) {
+  :rain | :metric => (0, 2000)
+  :rain | :us     => (0, 80)
+  _     | :metric => (-95, 65)
+  _     | :us     => (-140, 150)
+}

@@ -1,0 +1,70 @@
+import tasks
+
+fn load(files: [Str], units: Units = :metric) -> List<Town> {
+  var archive = Archive(units)
+  for text in files { archive.add_file(text, "Default") }
+  archive.into_towns()
+}
+
+fn refusal(text: Str) -> Text {
+  _ = load([text]) catch e { return "{e.line}: {e.reason}" }
+  "accepted"
+}
+
+test "readings are exact, and a blank cell or an absent row is missing" {
+  [town] = load(["date,high,low,rain\n1970-01-04,1.5,-0.25,T\n1970-01-01, 2 ,M,\n,,,\n"])
+    else panic("there's one town")
+  expect town.name == "Default"
+  expect [0, 1, 3].map(day => town.highs.at(day)) == [2000, none, 1500]
+  expect town.lows.at(0) is none and town.lows.at(3) == -250
+  expect town.rain.at(0) is none and town.rain.at(3) == 0
+}
+
+test "a town's files are joined, however its name is capitalized" {
+  towns = load([
+    "town,date,rain\nOrsk,1970-01-01,1\nÅby,1970-01-01,2\nashby,1970-01-01,3\n",
+    "Date,Town,Rain\r\n1970-01-02,ORSK,4\r\n1970-01-01,Orsk,1.0\r\n",
+  ])
+  expect towns.map(town => town.name) == ["ashby", "Orsk", "Åby"]
+  expect towns[1].rain.at(0) == 1000 and towns[1].rain.at(1) == 4000
+}
+
+test "NOAA's headings are understood" {
+  text = "STATION,NAME,DATE,PRCP,SNOW,TMAX,TMIN\nUS1,\"RENO, NV US\",1970-01-01,0.01,0,101,70\n"
+  town = load([text], :us)[0]
+  expect town.name == "RENO, NV US"
+  expect (town.highs.at(0), town.lows.at(0), town.rain.at(0)) == (101_000, 70_000, 10)
+  expect load(["station,date,tmax\nUS1,1970-01-01,5\n"])[0].name == "US1"
+}
+
+test "a town's name can't drive the terminal" {
+  expect not load(["town,date,rain\na\x1b[2Jb,1970-01-01,1\n"])[0].name.contains("\x1b")
+}
+
+test "a bad line is refused, with its number" {
+  expect refusal("") == "1: there's no date column"
+  expect refusal("date,wind\n") == "1: there's no high, low or rain column"
+  expect refusal("date,low\n2026-02-29,1\n") == `2: "2026-02-29" isn't a date such as 2027-01-09`
+  expect refusal("town,date,low\n ,2026-01-01,1\n") == "2: the town is blank"
+  expect refusal("date,low\n2026-01-01,1\n2026-01-01,2\n")
+    == "3: Default already has a different low for 2026-01-01"
+  expect refusal("date,low\n2026-01-01,1,2\n").starts_with("2: ")
+  expect refusal("date,high,tmax\n").starts_with("1: ")
+  for cell in ["T", "1.2345", "warm"] {
+    expect refusal("date,low\n2026-01-01,{cell}\n")
+      == "2: the low \"{cell}\" isn't a number with at most three decimal places"
+  }
+}
+
+test "a code for a missing reading isn't taken for weather" {
+  expect refusal("date,low\n2026-01-01,-9999\n").starts_with("2: the low -9999 isn't between")
+  expect refusal("date,high\n2026-01-01,99.9\n").contains("between -95 and 65 °C")
+  expect refusal("date,rain\n2026-01-01,-1\n").contains("between 0 and 2000 mm")
+}
+
+test "a damaged file is read or refused, and never crashes" (position: u16, new_byte: u8?) {
+  var input = copy "town,date,high,rain\n\"A, B\",2026-01-02,-1.5,T\nC,2026-01-01,,3\n".bytes
+  index = Int(position) % input.size
+  if new_byte is some(byte) { input[index] = byte } else { input.truncate(index) }
+  _ = tasks.isolated(limits: tasks.Limits { cpu: :total(5s) }, () => refusal(input.utf8_lossy()))
+}
