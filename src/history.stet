@@ -25,6 +25,22 @@ pub data Town { name: Text, highs: Series, lows: Series, rain: Series }
 
 pub fn date_of(day: Day) -> time.Date { time.Date.from_day_number(day) }
 
+// Returns the days from `first` up to, but not including, `end` that pass a test.
+pub fn days_where(first: Day, end: Day, is_wanted: pure fn(Day) -> Bool) -> List<Day> {
+  claim every day in first..end {
+    if is_wanted(day) { result.has(day) }
+  }
+
+  claim every day in result { first <= day < end and is_wanted(day) }
+
+  var days = List<Day>()
+  for day in first..end {
+    if is_wanted(day) { days.push(day) }
+  }
+
+  days
+}
+
 pub fn Series.new() -> Series { Series {} }
 
 // Returns none if the day is missing.

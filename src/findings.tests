@@ -1,0 +1,71 @@
+import ./fixtures { ashby, day }
+
+const warmest_day: Contest = :extreme(:warm_day, 1, :all_year)
+const warmest_three_days: Contest = :extreme(:warm_day, 3, :all_year)
+const wettest_three_days: Contest = :extreme(:wet, 3, :all_year)
+
+// Returns the standing, with the rival's last day and the count of missing days.
+fn outcome(contest: Contest, changes: [Str], today: Str = "2010-01-09") -> Text {
+  town = ashby(contest.measure(), "0", today, changes)
+  found = assess(town, contest, day(today)) else return "nothing"
+  verdict = match found.standing {
+    :record => "record"
+    :tied(rival) => "tied {history.date_of(rival.last)}"
+    :since(rival) => "since {history.date_of(rival.last)}"
+  }
+
+  if found.missing.is_empty() { verdict } else { "{verdict}, {found.missing.size} missing" }
+}
+
+test "a record is beaten by the smallest margin, and an equal reading only ties it" {
+  expect outcome(warmest_day, ["2003-07-01 20", "2010-01-09 20.001"]) == "record"
+  expect outcome(warmest_day, ["2003-07-01 20", "2010-01-09 20.0"]) == "tied 2003-07-01"
+  expect outcome(:extreme(:cold_night, 1, :all_year), ["2003-02-01 -9", "2010-01-09 -8"])
+    == "since 2003-02-01"
+}
+
+test "a scope leaves out other months or dates, and their gaps" {
+  changes = [
+    "2001-01-09 20",
+    "2004-01-31 20",
+    "2008-02-01 30",
+    "2009-01-09..2009-02-09",
+    "2015-01-09 15",
+  ]
+  expect outcome(warmest_day, changes, "2015-01-09") == "since 2008-02-01, 32 missing"
+  expect outcome(:extreme(:warm_day, 1, :month), changes, "2015-01-09")
+    == "since 2004-01-31, 23 missing"
+  expect outcome(:extreme(:warm_day, 1, :date), changes, "2015-01-09")
+    == "since 2001-01-09, 1 missing"
+}
+
+test "a gap before the rival matters only to a tied record" {
+  expect outcome(warmest_day, ["2001-05-05", "2003-07-01 21", "2010-01-09 20"])
+    == "since 2003-07-01"
+  expect outcome(warmest_day, ["2001-05-05", "2003-07-01 20", "2010-01-09 20"])
+    == "tied 2003-07-01, 1 missing"
+}
+
+test "later days change nothing" {
+  expect outcome(warmest_day, ["2010-01-09 20", "2010-01-20 30"]) == "record"
+}
+
+test "three days with a gap are a rival if enough rain fell on the other two" {
+  changes = ["2005-03-01 30", "2005-03-02", "2005-03-03 30", "2010-01-08..2010-01-09 25"]
+  expect outcome(wettest_three_days, changes) == "since 2005-03-03, 1 missing"
+  expect outcome(warmest_three_days, changes) == "record, 1 missing"
+}
+
+test "nothing is claimed for days that are missing, dry or ordinary" {
+  expect outcome(wettest_three_days, ["2010-01-08", "2010-01-09 90"]) == "nothing"
+  expect outcome(warmest_day, ["2010-01-09"]) == "nothing"
+  expect outcome(wettest_three_days, []) == "nothing"
+  expect outcome(warmest_day, []) == "nothing"
+  expect outcome(warmest_day, ["2009-12-31 21", "2010-01-09 20"]) == "nothing"
+  expect outcome(warmest_day, ["2009-12-30 21", "2010-01-09 20"]) == "since 2009-12-30"
+}
+
+test "a storm isn't claimed again as it passes out of the window" {
+  expect outcome(wettest_three_days, ["2010-01-08 90"]) == "nothing"
+  expect outcome(wettest_three_days, ["2010-01-06..2010-01-08 30", "2010-01-09 1"]) == "nothing"
+}

@@ -1,0 +1,81 @@
+// Decides where today stands among past occasions. Every kind of superlative is judged here.
+import ./history { Day }
+
+// One entry in a contest, such as a day, a week, a streak or a season's first frost.
+pub data Occasion {
+  first: Day,
+  last: Day,
+  // Higher is more extreme, so a cold night's score is its low negated. It's none if there's
+  // nothing to compare.
+  score: Int?,
+  // Some of its days are missing, so the true score may be higher.
+  is_partial: Bool = false,
+  // The number of observed days that beating it stands for.
+  weight: u16 = 0,
+}
+
+// Today's entry in a contest, and all that came before it.
+pub data Lineup { today: Occasion, score: Int, earlier: List<Occasion> }
+
+pub type Standing =
+  | record           // Nothing has equaled it.
+  | tied(Occasion)   // Nothing has exceeded it, and this was the last to equal it.
+  | since(Occasion)  // Something has exceeded it, and this was the last to equal or exceed it.
+
+pub fn Standing.rival(self) -> Occasion? {
+  match self {
+    :record => none
+    :tied(rival) | :since(rival) => rival
+  }
+}
+
+pub fn Occasion.overlaps(self, other: Occasion) -> Bool {
+  @first <= other.last and other.first <= @last
+}
+
+pub fn Occasion.reaches(self, score: Int) -> Bool { @score is some(own) and own >= score }
+
+pub fn Occasion.exceeds(self, score: Int) -> Bool { @score is some(own) and own > score }
+
+pub fn judge(earlier: [Occasion], score: Int) -> Standing {
+  // It's a record just when it beats everything outright, so a tie never is.
+  claim (result is :record) == every past in earlier {
+    if past.score is some(n) { n < score }
+  }
+
+  // The rival really happened, it equaled or exceeded today, and nothing has done so since.
+  claim if result.rival() is some(rival) {
+    earlier.has(rival) and rival.score is some(n) and n >= score
+  }
+
+  claim if result.rival() is some(rival) {
+    every past in earlier {
+      if past.last > rival.last and past.score is some(n) { n < score }
+    }
+  }
+
+  // A record is said to be tied just when it was equaled and never exceeded.
+  claim if result is :tied(rival) {
+    rival.score == score and every past in earlier {
+      if past.score is some(n) { n <= score }
+    }
+  }
+
+  claim if result is :since(_) {
+    any past in earlier { past.score is some(n) and n > score }
+  }
+
+  rival = earlier.filter(past => past.reaches(score)).max_by(past => past.last) else return :record
+  if earlier.any(past => past.exceeds(score)) { :since(rival) } else { :tied(rival) }
+}
+
+// Returns N, where about one day in N brings a result this strong. Missing days add nothing to it.
+pub fn rarity(earlier: [Occasion], score: Int, standing: Standing) -> Int {
+  all_days = 1 + earlier.sum(past => Int(past.weight))
+  rival = standing.rival() else return all_days
+  days_beaten = earlier.sum(past => if past.last > rival.last { Int(past.weight) } else { 0 })
+
+  // Tying a record is rare even if it was set last week.
+  shared_days = all_days / (1 + earlier.count(past => past.score == score))
+  if standing is :tied(_) { max(1 + days_beaten, shared_days) } else { 1 + days_beaten }
+}
