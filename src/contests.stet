@@ -1,9 +1,11 @@
 // The superlatives that the program looks for.
+import ./conditions { Condition }
 import ./extremes { Extreme, Scope, Span }
 import ./history { Day, Measure, Series, Town }
 import ./standing { Lineup }
+import ./streaks
 
-pub type Contest = extreme(Extreme, Span, Scope)
+pub type Contest = extreme(Extreme, Span, Scope) | streak(Condition)
 
 pub fn all() -> List<Contest> {
   var contests = List<Contest>()
@@ -16,12 +18,14 @@ pub fn all() -> List<Contest> {
   }
 
   contests.push(:extreme(:wet, 30, :all_year))
+  for condition in Condition.all { contests.push(:streak(condition)) }
   contests
 }
 
 pub fn Contest.measure(self) -> Measure {
   match self {
     :extreme(extreme, _, _) => extreme.measure
+    :streak(condition) => condition.measure
   }
 }
 
@@ -29,6 +33,7 @@ pub fn Contest.measure(self) -> Measure {
 pub fn Contest.covers(self, day: Day, today: Day) -> Bool {
   match self {
     :extreme(_, _, scope) => scope.covers(day, today)
+    :streak(_) => true
   }
 }
 
@@ -37,5 +42,6 @@ pub fn Contest.lineup(self, town: Town, today: Day) -> Lineup? {
   series = town.series(@measure())
   match self {
     :extreme(extreme, span, scope) => extremes.lineup(series, extreme, span, scope, today)
+    :streak(condition) => streaks.lineup(town, condition, today)
   }
 }

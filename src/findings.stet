@@ -3,6 +3,7 @@ import ./contests { Contest }
 import ./extremes
 import ./history { Day, Series, Town, days_where }
 import ./standing { Occasion, Standing, judge, rarity }
+import ./streaks
 
 // Anything commoner than one day in this many isn't worth saying.
 const min_rarity = 10
@@ -71,6 +72,25 @@ pub fn assess(town: Frozen<Town>, contest: Contest, today: Day) -> Finding? {
           and found.today.score is some(score)
           and past >= score
       }
+  }
+
+  // Every day of a streak was observed, and so was every day of its rival, which was as long.
+  claim if result is some(found) and contest is :streak(condition) {
+    streaks.is_run(town.value, condition, found.today)
+      and found.today.last == today
+      and if found.standing.rival() is some(rival) {
+        streaks.is_run(town.value, condition, rival)
+          and rival.last - rival.first >= found.today.last - found.today.first
+      }
+  }
+
+  // No run that was as long has ended since the rival did, or ever if it's a record.
+  claim if result is some(found) and contest is :streak(condition) {
+    every end in readings.first..today {
+      if found.is_after_rival(end) {
+        not streaks.holds_throughout(town.value, condition, end - (today - found.today.first), end)
+      }
+    }
   }
 
   lineup = try contest.lineup(town.value, today)

@@ -21,7 +21,7 @@ pub table Units | degrees: Str | depth: Str {
 // One measure's readings at one station, from its first observed day to its last.
 pub type Series { pub readonly first: Day = 0, readings: Deque<Reading?> = Deque() }
 
-pub data Town { name: Text, highs: Series, lows: Series, rain: Series }
+pub data Town { name: Text, units: Units, highs: Series, lows: Series, rain: Series }
 
 pub fn date_of(day: Day) -> time.Date { time.Date.from_day_number(day) }
 
@@ -69,8 +69,8 @@ pub fn Series.latest_day(self, limit: Day) -> Day? {
   none
 }
 
-pub fn Town.new(name: Str) -> Town {
-  Town { name, highs: Series(), lows: Series(), rain: Series() }
+pub fn Town.new(name: Str, units: Units) -> Town {
+  Town { name, units, highs: Series(), lows: Series(), rain: Series() }
 }
 
 pub fn Town.series(self, measure: Measure) -> edit Series {

@@ -61,7 +61,7 @@ fn load(options: Options) -> App {
   day = options.date?.day_number()
     else history.latest_day(towns, local_today())
     else fail Failure { message: "the files have no readings up to today" }
-  App(towns, options.units, day)
+  App(towns, day)
 }
 
 // Takes over the terminal, runs the view until it ends, and then puts the terminal back.

@@ -71,8 +71,10 @@ fn Archive.add_row(edit self, cells: [Text], line: Int, columns: Columns, defaul
   if name.is_empty() { fail BadLine { line, reason: "the town is blank" } }
 
   units = @units
-  edit town =
-    @towns.get_or_insert_by(unicode.name_key(name), () => Town(printf.replace_control_chars(name)))
+  edit town = @towns.get_or_insert_by(
+    unicode.name_key(name),
+    () => Town(printf.replace_control_chars(name), units),
+  )
   for (measure, at) in columns.measures {
     cell = cells[at].trim()
     if cell is "" | "M" | "NA" { continue }
