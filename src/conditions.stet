@@ -1,4 +1,4 @@
-// The kinds of day that make up a streak.
+// The kinds of day that make up a streak, or mark the ends of a season.
 import ./history { Measure, Reading, Town, Units }
 
 pub table Condition | measure: Measure {

@@ -2,12 +2,13 @@
 import ./conditions { Condition }
 import ./extremes { Extreme, Scope, Span }
 import ./history { Day, Measure, Series, Town }
+import ./seasons { Race }
 import ./standing { Lineup }
 import ./streaks
 
-pub type Contest = extreme(Extreme, Span, Scope) | streak(Condition)
+pub type Contest = extreme(Extreme, Span, Scope) | streak(Condition) | season(Race)
 
-pub fn all() -> List<Contest> {
+pub fn all(town: Town, today: Day) -> List<Contest> {
   var contests = List<Contest>()
   for extreme in Extreme.all {
     for scope in Scope.all { contests.push(:extreme(extreme, 1, scope)) }
@@ -19,6 +20,7 @@ pub fn all() -> List<Contest> {
 
   contests.push(:extreme(:wet, 30, :all_year))
   for condition in Condition.all { contests.push(:streak(condition)) }
+  for race in seasons.races(town, today) { contests.push(:season(race)) }
   contests
 }
 
@@ -26,6 +28,7 @@ pub fn Contest.measure(self) -> Measure {
   match self {
     :extreme(extreme, _, _) => extreme.measure
     :streak(condition) => condition.measure
+    :season(race) => race.condition.measure
   }
 }
 
@@ -34,6 +37,7 @@ pub fn Contest.covers(self, day: Day, today: Day) -> Bool {
   match self {
     :extreme(_, _, scope) => scope.covers(day, today)
     :streak(_) => true
+    :season(race) => race.covers(day, today)
   }
 }
 
@@ -43,5 +47,6 @@ pub fn Contest.lineup(self, town: Town, today: Day) -> Lineup? {
   match self {
     :extreme(extreme, span, scope) => extremes.lineup(series, extreme, span, scope, today)
     :streak(condition) => streaks.lineup(town, condition, today)
+    :season(race) => race.lineup(town, today)
   }
 }

@@ -31,7 +31,7 @@ spec fn Finding.reaches_across(self, day: Int) -> Bool {
 
 // Returns a finding for each contest in which the day did well enough to mention.
 pub fn find_all(town: Frozen<Town>, today: Day) -> List<Finding> {
-  contests.all().filter_map(contest => assess(town, contest, today))
+  contests.all(town.value, today).filter_map(contest => assess(town, contest, today))
 }
 
 pub fn assess(town: Frozen<Town>, contest: Contest, today: Day) -> Finding? {

@@ -1,0 +1,58 @@
+import ./findings { find_all }
+import ./fixtures { ashby, day }
+import ./history { Measure }
+
+// Describes the seasonal findings for a town whose readings are usually 10°C.
+fn outcome(today: Str, changes: [Str], measure: Measure = :low) -> Text {
+  find_all(ashby(measure, "10", today, changes), day(today))
+    .filter_map(found => {
+      :season(race) = found.contest else return none
+      verdict = match found.standing {
+        :record => "record"
+        :tied(rival) => "tied {date_of(rival.last)}"
+        :since(rival) => "since {date_of(rival.last)}"
+      }
+
+      "{race.edge.name} {race.condition.name}, {verdict}, {found.missing.size} missing"
+    })
+    .join("; ")
+}
+
+test "the earliest frost is compared with each season's first" {
+  frosts = ["2003-10-05 -1", "2003-10-08 -1", "2006-10-10 -5"]
+  expect outcome("2009-10-04", frosts + ["2009-10-04 0"]) == "earliest frost, record, 0 missing"
+  expect outcome("2009-10-05", frosts + ["2009-10-05 0"])
+    == "earliest frost, tied 2003-10-05, 0 missing"
+  expect outcome("2009-10-09", frosts + ["2009-10-09 0"])
+    == "earliest frost, since 2003-10-05, 0 missing"
+}
+
+test "a season's second frost isn't its earliest" {
+  expect outcome("2009-10-04", ["2009-10-01 0", "2009-10-04 0"]) == ""
+}
+
+test "the latest frost is compared with each season's last" {
+  frosts = ["2003-05-10 -1", "2003-05-20 -1", "2006-05-08 -1", "2009-05-01 -1"]
+  expect outcome("2009-05-09", frosts + ["2009-05-09 -1"])
+    == "latest frost, since 2003-05-20, 0 missing"
+}
+
+test "the same date ties, even in a leap year" {
+  expect outcome("2009-04-01", ["2004-04-01 30", "2009-04-01 31"], :high)
+    == "earliest hot, tied 2004-04-01, 0 missing"
+}
+
+test "only the gaps that could hide an earlier frost count, including this season's" {
+  gaps = ["2004-10-04..2004-10-20", "2005-03-01", "2009-10-03"]
+  expect outcome("2009-10-04", gaps + ["2009-10-04 0"]) == "earliest frost, record, 2 missing"
+}
+
+test "it has to beat a season that was observed" {
+  expect outcome("2009-10-04", ["2008-10-01 0", "2009-10-04 0"]) == ""
+  expect outcome("2001-10-04", ["2000-07-01..2000-10-04", "2001-10-04 0"]) == ""
+}
+
+test "south of the equator, an April frost is early" {
+  expect outcome("2009-04-20", ["2003-07-01..2003-07-31 -2", "2009-04-20 0"])
+    == "earliest frost, record, 0 missing"
+}
