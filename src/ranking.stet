@@ -1,0 +1,94 @@
+// Drops the findings that stronger ones imply, and puts the rest in order of rarity.
+import ./contests { Contest }
+import ./findings { Finding, find_all }
+import ./history { Day, Town }
+
+// Returns what's worth saying about the day. Findings that are equally rare keep the towns' order.
+pub fn rank(towns: [Frozen<Town>], today: Day) -> List<Finding> {
+  claim every at in 1..result.size { result[at - 1].rarity >= result[at].rarity }
+
+  var ranked = towns.flat_map(town => strongest(find_all(town, today)))
+  ranked.sort_by(finding => -finding.rarity)
+  ranked
+}
+
+// Takes one town's findings for one day. Of two that imply each other, it keeps the first.
+pub fn strongest(findings: [Finding]) -> List<Finding> {
+  claim every kept in result { findings.has(kept) }
+  claim none_implies_another(result)
+  claim every finding in findings { is_accounted_for(finding, result) }
+
+  var kept = List<Finding>()
+  for at, finding in findings {
+    invariant every other in kept { findings.has(other) }
+    invariant none_implies_another(kept)
+    invariant every done in findings[..at] { is_accounted_for(done, kept) }
+
+    if kept.any(other => implies(other, finding)) { continue }
+    kept.retain(other => not implies(finding, other))
+    kept.push(finding)
+  }
+
+  kept
+}
+
+spec fn none_implies_another(findings: [Finding]) -> Bool {
+  every a in findings {
+    every b in findings { a == b or not implies(a, b) }
+  }
+}
+
+spec fn is_accounted_for(finding: Finding, kept: [Finding]) -> Bool {
+  any other in kept { other == finding or implies(other, finding) }
+}
+
+// Whether a viewer who has heard `strong` already knows that the day beat all that `weak` says it
+// did. The warmest day in nine years implies the warmest January day in nine, but not in twenty.
+pub fn implies(strong: Finding, weak: Finding) -> Bool {
+  says_as_much = match weak.standing {
+    :record => strong.standing is :record
+    :tied(_) =>
+      strong.standing is :tied(_) and strong.contest is :extreme(..) and covers_all(strong, weak)
+    :since(_) => true
+  }
+
+  speaks_for(strong.contest, weak.contest) and says_as_much and beats_all(strong, weak)
+}
+
+// Whether beating a day in one contest means beating it in the other.
+fn speaks_for(strong: Contest, weak: Contest) -> Bool {
+  :extreme(extreme, span, _) = weak else return false
+  match strong {
+    :extreme(own_extreme, own_span, _) => own_extreme == extreme and own_span == span
+    :streak(_) => false
+    // If tonight had a frost, it was colder than any night that didn't.
+    :season(race) =>
+      span == 1 and (race.condition, extreme) is (:frost, :cold_night) | (:hot, :warm_day)
+  }
+}
+
+fn covers_all(strong: Finding, weak: Finding) -> Bool {
+  every day in weak.series().first..weak.today.last { not covers(weak, day) or covers(strong, day) }
+}
+
+fn beats_all(strong: Finding, weak: Finding) -> Bool {
+  every day in weak.series().first..weak.today.last { not beats(weak, day) or beats(strong, day) }
+}
+
+fn covers(finding: Finding, day: Day) -> Bool {
+  finding.series().first <= day < finding.today.last
+    and finding.contest.covers(day, finding.today.last)
+}
+
+// Whether the finding says that `day` fell short of today.
+fn beats(finding: Finding, day: Day) -> Bool {
+  if not covers(finding, day) { return false }
+  rival = finding.standing.rival() else return true
+
+  // More frosts may have followed a season's first, so nothing is said of the rest of that season.
+  if finding.contest is :season(race) {
+    return race.season.year_of(day) > race.season.year_of(rival.last)
+  }
+
+  day > rival.last
+}
