@@ -7,6 +7,9 @@ pub type Day = time.DayNumber
 // Thousandths of a degree, a millimeter or an inch. Whole numbers keep ties exact.
 pub type Reading = Int where -140_000 <= it <= 2_000_000
 
+// A reading as people write it.
+pub type Thousandths = Decimal(3)
+
 pub table Measure | label: Str {
   high            | "high"
   low             | "low"

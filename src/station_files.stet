@@ -3,9 +3,7 @@ import csv
 import printf
 import time
 import unicode
-import ./history { Day, Measure, Reading, Town, Units, date_of }
-
-type Thousandths = Decimal(3)
+import ./history { Day, Measure, Reading, Thousandths, Town, Units, date_of }
 
 pub data BadLine { line: Int, reason: Text }
 

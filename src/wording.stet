@@ -1,0 +1,165 @@
+// Puts findings into words.
+import time
+import ./conditions { Condition, hot_threshold }
+import ./contests { Contest }
+import ./extremes { Extreme }
+import ./findings { Finding }
+import ./history { Day, Measure, Thousandths, Units, date_of }
+import ./standing { Occasion }
+
+const small_numbers: [Str; 10] = [
+  "zero", "one", "two", "three", "four", "five", "six", "seven", "eight", "nine",
+]
+
+// Returns a few words for a list, such as "Wettest three days in nine years".
+pub fn headline(finding: Finding) -> Text {
+  claim if finding.standing is :tied(_) { result.starts_with("Ties the ") }
+
+  title = superlative(finding)
+  match finding.standing {
+    :record => "{capitalized(title)} on record"
+    :tied(_) => "Ties the {title} on record"
+    :since(rival) =>
+      "{capitalized(title)} {in_years(rival, finding.today) else "since {dates(rival)}"}"
+  }
+}
+
+// Returns the whole finding as it would be read on air.
+pub fn sentence(finding: Finding) -> Text {
+  claim if not finding.missing.is_empty() { result.ends_with(" of the days compared.") }
+
+  opening = "{capitalized(when(finding.today))}, {finding.town.name} had {evidence(finding)}"
+  statement = "{opening}, {comparison(finding)}"
+  if finding.missing.is_empty() { return "{statement}." }
+  "{statement}, although readings are missing for {number(finding.missing.size)} of the days compared."
+}
+
+fn comparison(finding: Finding) -> Text {
+  claim if finding.standing is :tied(_) { result.starts_with("which ties its ") }
+
+  title = superlative(finding)
+  start = date_of(finding.series().first)
+  extent = "in readings that go back to {month_name(start)} {start.year}"
+  match finding.standing {
+    :record => "its {title} on record, {extent}"
+    :tied(rival) => "which ties its {title} on record, last reached {when(rival)}, {extent}"
+    :since(rival) => {
+      reach = if in_years(rival, finding.today) is some(years) { " {years}," } else { "" }
+      feat = if finding.contest is :season(_) { "" } else { "the {amount(finding, rival)} of " }
+      "its {title}{reach} since {feat}{dates(rival)}"
+    }
+  }
+}
+
+// Only whole years count, so the reach is never overstated. It's none for less than two.
+fn in_years(rival: Occasion, today: Occasion) -> Text? {
+  (then, now) = (date_of(rival.last), date_of(today.last))
+  years = now.year - then.year - if (now.month, now.day) < (then.month, then.day) { 1 } else { 0 }
+  if years < 2 { none } else { "in {number(years)} years" }
+}
+
+fn superlative(finding: Finding) -> Text {
+  today = date_of(finding.today.last)
+  match finding.contest {
+    :extreme(extreme, span, scope) => {
+      (adjective, noun) = extreme_words(extreme)
+      match scope {
+        :all_year if span > 1 => "{adjective} {number(span)} {noun}s"
+        :all_year => "{adjective} {noun}"
+        :month => "{adjective} {month_name(today)} {noun}"
+        :date if noun == "day" => "{adjective} {today.day} {month_name(today)}"
+        :date => "{adjective} {today.day} {month_name(today)} {noun}"
+      }
+    }
+    :streak(condition) => "longest {streak_name(condition)}"
+    :season(race) if race.condition is :hot => "{race.edge.name} {hot_day(finding.town.units)} day"
+    :season(race) => "{race.edge.name} frost"
+  }
+}
+
+table extreme_words(extreme: Extreme) -> (Str, Str) {
+  :warm_day   => ("warmest", "day")
+  :warm_night => ("warmest", "night")
+  :cold_day   => ("coldest", "day")
+  :cold_night => ("coldest", "night")
+  :wet        => ("wettest", "day")
+}
+
+table streak_name(condition: Condition) -> Str {
+  :hot   => "hot spell"
+  :frost => "run of frosts"
+  :dry   => "dry spell"
+  :wet   => "wet spell"
+}
+
+fn hot_day(units: Units) -> Text { quantity(hot_threshold(units), :high, units) }
+
+// Says what the town had today, as in "a high of 15.2°C".
+fn evidence(finding: Finding) -> Text {
+  figure = amount(finding, finding.today)
+  measure = finding.contest.measure()
+  match finding.contest {
+    :streak(:hot) => "{figure} in a row at {hot_day(finding.town.units)} or more"
+    :streak(:frost) => "{figure} in a row with a frost"
+    :streak(:dry) => "{figure} in a row with no measurable rain"
+    :streak(:wet) => "{figure} in a row with rain"
+    :extreme(:wet, _, _) => "{figure} of rain"
+    :extreme(_, span, _) if span > 1 => "{measure.label}s averaging {figure}"
+    :extreme(..) | :season(_) => "a {measure.label} of {figure}"
+  }
+}
+
+// Returns an occasion's figure, such as "61.2 mm" or "12 days". It has to have a score.
+pub fn amount(finding: Finding, occasion: Occasion) -> Text {
+  score = occasion.score else panic("only an occasion with a score is put into words")
+  (measure, units) = (finding.contest.measure(), finding.town.units)
+  match finding.contest {
+    :extreme(:wet, _, _) if occasion.is_partial => "{quantity(score, measure, units)} or more"
+    :extreme(:wet, _, _) => quantity(score, measure, units)
+    :extreme(extreme, 1, _) => quantity(extreme.sign * score, measure, units)
+    :extreme(extreme, span, _) => {
+      mean = Thousandths.units(extreme.sign * score).div_to_places(span, 2, :half_up)
+        else panic("a mean of readings is small")
+      quantity(mean.units, measure, units)
+    }
+    :streak(_) => "{score} days"
+    :season(_) => {
+      reading = finding.series().at(occasion.last) else panic("a frost or a hot day was observed")
+      quantity(reading, measure, units)
+    }
+  }
+}
+
+pub fn quantity(thousandths: Int, measure: Measure, units: Units) -> Text {
+  digits = Thousandths.units(thousandths).text().without_trailing_zeros()
+  if measure is :rain { "{digits} {units.depth}" } else { "{digits}{units.degrees}" }
+}
+
+fn when(occasion: Occasion) -> Text {
+  if occasion.first == occasion.last { "on {dates(occasion)}" } else { "from {dates(occasion)}" }
+}
+
+fn dates(occasion: Occasion) -> Text { date_range(occasion.first, occasion.last) }
+
+// Returns "3 to 5 October 2017", leaving out the parts of the first date that the last repeats.
+pub fn date_range(first_day: Day, last_day: Day) -> Text {
+  (first, last) = (date_of(first_day), date_of(last_day))
+  if first == last { return long_date(last_day) }
+  if first.year != last.year { return "{long_date(first_day)} to {long_date(last_day)}" }
+  if first.month != last.month {
+    return "{first.day} {month_name(first)} to {long_date(last_day)}"
+  }
+
+  "{first.day} to {long_date(last_day)}"
+}
+
+pub fn long_date(day: Day) -> Text {
+  date = date_of(day)
+  "{date.day} {month_name(date)} {date.year}"
+}
+
+fn month_name(date: time.Date) -> Str { time.month_names[date.month - 1] }
+
+fn number(count: Int) -> Text { small_numbers.get(count) else count.with_commas() }
+
+fn capitalized(words: Str) -> Text { words.first_bytes(1).upper_ascii() + words[1..] }

@@ -1,0 +1,75 @@
+import ./fixtures { ashby, day }
+import ./seasons { Race }
+
+const earliest_frost: Contest =
+  :season(Race { condition: :frost, edge: :earliest, season: :from_july })
+
+// Returns the headline and the sentence for 9 October 2019, in a town that usually reads 1.
+fn words(contest: Contest, changes: [Str]) -> (Text, Text) {
+  town = ashby(contest.measure(), "1", "2019-10-09", changes)
+  found = findings.assess(town, contest, day("2019-10-09")) else panic("there's a finding")
+  (headline(found), sentence(found))
+}
+
+test "a claim in years names its rival" {
+  expect words(:extreme(:wet, 3, :all_year), [
+    "2010-09-30..2010-10-02 25",
+    "2019-10-07..2019-10-09 20.4",
+  ])
+    == (
+      "Wettest three days in nine years",
+      "From 7 to 9 October 2019, Ashby had 61.2 mm of rain, its wettest three days in nine years, "
+        + "since the 75 mm of 30 September to 2 October 2010.",
+    )
+}
+
+test "years are rounded down, and a short reach gives the date" {
+  warmest: Contest = :extreme(:warm_day, 1, :all_year)
+  expect words(warmest, ["2010-10-09 21", "2019-10-09 20"]).0 == "Warmest day in nine years"
+  expect words(warmest, ["2010-10-10 21", "2019-10-09 20"]).0 == "Warmest day in eight years"
+  expect words(warmest, ["2017-10-10 21", "2019-10-09 20"])
+    == (
+      "Warmest day since 10 October 2017",
+      "On 9 October 2019, Ashby had a high of 20°C, its warmest day since the 21°C of 10 October 2017.",
+    )
+}
+
+test "a record says how far back the readings go" {
+  expect words(earliest_frost, ["2000-01-01..2001-02-28", "2019-10-09 -0.5"])
+    == (
+      "Earliest frost on record",
+      "On 9 October 2019, Ashby had a low of -0.5°C, its earliest frost on record, "
+        + "in readings that go back to March 2001.",
+    )
+}
+
+test "a tie is called a tie" {
+  expect words(:extreme(:cold_night, 1, :month), ["2004-10-30 -3", "2019-10-09 -3"])
+    == (
+      "Ties the coldest October night on record",
+      "On 9 October 2019, Ashby had a low of -3°C, which ties its coldest October night on record, "
+        + "last reached on 30 October 2004, in readings that go back to January 2000.",
+    )
+}
+
+test "missing readings are owned up to, in the reach and in the rival" {
+  changes = [
+    "2005-03-01 30", "2005-03-02", "2005-03-03 40", "2012-01-01..2012-01-11", "2019-10-09 60",
+  ]
+  expect words(:extreme(:wet, 3, :all_year), changes).1
+    == "From 7 to 9 October 2019, Ashby had 62 mm of rain, its wettest three days in 14 years, "
+      + "since the 70 mm or more of 1 to 3 March 2005, "
+      + "although readings are missing for 12 of the days compared."
+}
+
+test "streaks, means and seasons have their own words" {
+  expect words(:streak(:dry), ["2001-12-25..2002-01-05 0", "2019-10-01..2019-10-09 0"]).1
+    == "From 1 to 9 October 2019, Ashby had 9 days in a row with no measurable rain, "
+      + "its longest dry spell in 17 years, since the 12 days of 25 December 2001 to 5 January 2002."
+  expect words(:extreme(:cold_day, 7, :all_year), ["2019-10-09 -9"]).1.starts_with(
+    "From 3 to 9 October 2019, Ashby had highs averaging -0.43°C, its coldest seven days on record"
+  )
+  expect words(earliest_frost, ["2010-10-01 0", "2019-10-09 0"]).1
+    == "On 9 October 2019, Ashby had a low of 0°C, its earliest frost in nine years, since 1 October 2010."
+  expect words(:extreme(:warm_day, 1, :date), ["2019-10-09 9"]).0 == "Warmest 9 October on record"
+}
