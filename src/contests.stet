@@ -8,6 +8,8 @@ import ./streaks
 
 pub type Contest = extreme(Extreme, Span, Scope) | streak(Condition) | season(Race)
 
+pub type Topic = heat | cold | rain
+
 pub fn all(town: Town, today: Day) -> List<Contest> {
   var contests = List<Contest>()
   for extreme in Extreme.all {
@@ -30,6 +32,22 @@ pub fn Contest.measure(self) -> Measure {
     :streak(condition) => condition.measure
     :season(race) => race.condition.measure
   }
+}
+
+pub fn Contest.topic(self) -> Topic {
+  match self {
+    :extreme(:warm_day | :warm_night, _, _) => :heat
+    :extreme(:cold_day | :cold_night, _, _) => :cold
+    :extreme(:wet, _, _) => :rain
+    :streak(condition) => topic_of(condition)
+    :season(race) => topic_of(race.condition)
+  }
+}
+
+table topic_of(condition: Condition) -> Topic {
+  :hot         => :heat
+  :frost       => :cold
+  :dry or :wet => :rain
 }
 
 // Whether the reading on `day` has any bearing on how today does in this contest.

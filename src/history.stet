@@ -84,6 +84,13 @@ pub fn Town.series(self, measure: Measure) -> edit Series {
   }
 }
 
+// Whether the town lacks a reading on `day` of something that it measures.
+pub fn Town.lacks_reading(self, day: Day) -> Bool {
+  Measure.all.any(
+    measure => not @series(measure).readings.is_empty() and @series(measure).at(day) is none
+  )
+}
+
 // Returns the last day, up to `limit`, on which any of the towns observed anything.
 pub fn latest_day(towns: [Town], limit: Day) -> Day? {
   towns

@@ -58,10 +58,13 @@ fn local_today() -> Day {
 
 fn load(options: Options) -> App {
   towns = load_towns(options.files, options.units)
+  today = local_today()
   day = options.date?.day_number()
-    else history.latest_day(towns, local_today())
+    else history.latest_day(towns, today)
     else fail Failure { message: "the files have no readings up to today" }
-  App(towns, day)
+  var shared_towns = List<Frozen<Town>>()
+  for town in take towns { shared_towns.push(Frozen.of(town)) }
+  App(shared_towns, day, today)
 }
 
 // Takes over the terminal, runs the view until it ends, and then puts the terminal back.
@@ -90,8 +93,7 @@ fn main() -> u8 {
     return io.report(1, "warmest: can't use the terminal: {e}")
   }
 
-  match ending {
-    :quit => 0
-    :interrupted => 130  // as a shell reports Ctrl-C
-  }
+  if ending is :interrupted { return 130 }  // as a shell reports Ctrl-C
+  if app.chosen_sentence is some(sentence) { Console.print(sentence) }
+  0
 }

@@ -2,11 +2,15 @@
 import extra/tui
 import server/scenarios { CommandResult, HostProcess, becomes_true, run_command, start_command }
 
-const ashby = "date,rain\n1990-01-01,30\n1999-12-31,30\n9999-01-01,0\n"
+fn ashby() -> Text {
+  early_days = List.filled_by(11, at => "1990-01-{(at + 1).zero_pad(2)},0\n")
+  "date,rain\n{early_days.join("")}1999-12-31,30\n2999-01-01,0\n"
+}
 
 fn with_files(scene: fn()) {
+  history = ashby()
   files: List<(Str, [u8])> = [
-    ("data/Ashby.csv", ashby),
+    ("data/Ashby.csv", history),
     ("bad.csv", "date,low\n1999-12-31,cold\n"),
     ("empty.csv", "date,low\n"),
   ]
@@ -27,8 +31,19 @@ fn start_showing(arguments: Str, expected: Str) -> HostProcess {
 
 test "it opens on the latest day that isn't in the future, or on --date" with scenarios {
   with_files(() => {
-    _ = start_showing("data/Ashby.csv", "1999-12-31")
-    _ = start_showing("data/Ashby.csv --date 1990-01-01", "1990-01-01")
+    _ = start_showing("data/Ashby.csv", "31 December 1999")
+    _ = start_showing("data/Ashby.csv --date 1990-01-01", "1 January 1990")
+  })
+}
+
+test "p prints the chosen claim, and nothing else, on standard output" with scenarios {
+  with_files(() => {
+    process = start_showing("data/Ashby.csv", "Ashby")
+    process.type_text("p")
+    expect process.wait_for_exit(5s) == 0
+    expect process.stdout()
+      == "On 31 December 1999, Ashby had 30 mm of rain, its wettest day on record, "
+        + "in readings that go back to January 1990, although readings are missing for 3,640 of the days compared.\n"
   })
 }
 

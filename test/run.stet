@@ -30,7 +30,7 @@ fn main() {
   :started(child) = exec.start("{program} Ashby.csv", options) else panic("it didn't start")
   terminal = Exec.stream(child, :input) else panic("it has no terminal")
   var screen = tui.Pane.new(80, 24, 0)
-  wait_for(terminal, edit screen, "Ashby")
+  wait_for(terminal, edit screen, "31 December 1999")
   terminal.add("q".bytes)
 
   // Read to the end, since it can't end while the terminal's buffer is full.

@@ -1,0 +1,67 @@
+// A Session runs the view with no terminal.
+import ./fixtures { ashby, day }
+import ./history { Town }
+
+const down = "\x1b[B"
+
+fn renamed(town: Frozen<Town>, name: Str) -> Frozen<Town> { Frozen.of(Town { ..town.value, name }) }
+
+// On 9 October 2019, Ashby is wet, Åby is frosty, Orsk is warm and Tarn hasn't reported.
+fn region() -> App {
+  last = "2019-10-09"
+  storms = ["2010-10-03 50", "2012-01-01..2012-01-12", "2015-05-01 35", "{last} 40"]
+  towns = [
+    ashby(:rain, "0", last, storms),
+    renamed(ashby(:high, "10", last, ["2019-08-01 25", "2018-10-09 21", "{last} 20"]), "Orsk"),
+    renamed(ashby(:low, "5", last, [last]), "Tarn"),
+    renamed(ashby(:low, "5", last, ["2018-10-30 -9", "{last} -1"]), "Åby"),
+  ]
+  App(towns, day(last), day(last))
+}
+
+fn render(edit session: ui.Session, edit app: App) -> Text {
+  session.render((edit provider) => with ui.View = edit provider { show(edit app) }).text()
+}
+
+// Types each group of keys in turn, and returns the text on the screen.
+fn type_keys(edit app: App, groups: [Str]) -> Text {
+  var session = ui.Session.new((80, 24))
+  for keys in groups {
+    session.send_keys(keys)
+    _ = render(edit session, edit app)
+  }
+
+  render(edit session, edit app)
+}
+
+fn screen_after(groups: [Str]) -> Text {
+  var app = region()
+  type_keys(edit app, groups)
+}
+
+// Whether the screen has this row, whatever the spacing.
+fn has_row(screen: Text, row: Str) -> Bool {
+  screen.lines().any(line => line.words().list().join(" ").contains(row))
+}
+
+test "the list is ranked, marks gaps, and names the towns that haven't reported" {
+  screen = screen_after([])
+  expect has_row(screen.lines()[2], "1 in 6,940 Åby Earliest frost on record")
+  expect has_row(screen, "1 in 3,281 Ashby Wettest day in nine years 12 days")
+  expect has_row(screen, "Readings missing on this day: Tarn")
+  expect has_row(screen, "On 9 October 2019, Åby had a low of -1°C")
+  expect not screen.contains("not today")
+}
+
+test "p chooses the selected claim" {
+  var app = region()
+  _ = type_keys(edit app, [down, "p"])
+  expect app.chosen_sentence == wording.sentence(app.listed[1].value)
+}
+
+test "an old day says that it's old, and an empty list has nothing to print" {
+  var app = App(region().towns, day("1999-01-01"), day("2019-10-09"))
+  screen = type_keys(edit app, ["p"])
+  expect screen.contains("1 January 1999 (not today)") and screen.contains("Nothing stands out")
+  expect app.chosen_sentence is none
+}
