@@ -1,4 +1,6 @@
 // The state of the interface, and what the presenter can do to it. It knows nothing of the screen.
+import text_search
+import ./contests { Topic }
 import ./findings { Finding }
 import ./history { Day, Town }
 import ./ranking
@@ -11,26 +13,72 @@ pub type App {
   pub readonly day: Day,
   // The computer's date.
   pub readonly today: Day,
-  pub readonly listed: List<Frozen<Finding>>,
+  ranked: List<Frozen<Finding>>,
+  // What the list is narrowed to, if anything.
+  pub readonly town: Text? = none,
+  pub readonly topic: Topic? = none,
   pub selected: Size = 0,
+  pub picker: TownPicker? = none,
   // What to print once the screen has closed.
   pub readonly chosen_sentence: Text? = none,
 }
 
+// The state of the dialog that chooses a town.
+pub data TownPicker { query: Text = "", selected: Size = 0 }
+
 pub fn App.new(take towns: List<Frozen<Town>>, day: Day, today: Day) -> App {
-  listed = ranking.rank(towns, day).map(finding => Frozen.of(finding))
-  App { towns, day, today, listed }
+  ranked = rank(towns, day)
+  App { towns, day, today, ranked }
+}
+
+fn rank(towns: [Frozen<Town>], day: Day) -> List<Frozen<Finding>> {
+  ranking.rank(towns, day).map(finding => Frozen.of(finding))
+}
+
+// Returns the findings that the narrowing lets through, rarest first.
+pub fn App.listed(self) -> List<Frozen<Finding>> {
+  @ranked.filter(finding => {
+    @shows_town(finding.town.name) and (@topic is none or @topic == finding.contest.topic())
+  })
+}
+
+fn App.shows_town(self, name: Str) -> Bool {
+  if @town is some(shown) { shown == name } else { true }
 }
 
 // Returns none if the list is empty.
-pub fn App.selection(self) -> Frozen<Finding>? { @listed.get(@selected) }
+pub fn App.selection(self) -> Frozen<Finding>? { @listed().get(@selected) }
+
+pub fn App.narrow_to_topic(edit self, topic: Topic?) { (@topic, @selected) = (topic, 0) }
+
+pub fn App.narrow_to_town(edit self, take town: Text?) {
+  (@town, @selected, @picker) = (town, 0, none)
+}
+
+// Returns the picker's rows, in which none stands for all towns.
+pub fn App.town_choices(self, query: Str) -> List<Text?> {
+  var choices: List<Text?> = if query.is_empty() { [none] } else { [] }
+  for town in @towns {
+    if text_search.contains(town.name, query) { choices.push(town.name) }
+  }
+
+  choices
+}
+
+// A morning broadcast needs yesterday's high.
+pub fn App.step_day(edit self, days: Int) {
+  @day = Day.of(@day + days) else return
+  (@ranked, @selected) = (rank(@towns, @day), 0)
+}
 
 pub fn App.choose(edit self) {
   @chosen_sentence = @selection().map(finding => wording.sentence(finding.value))
 }
 
-// Returns the towns that lack any of the day's readings that they normally have, so that an absent
-// claim isn't mistaken for ordinary weather.
+// Returns the towns that lack any of the day's readings, so that an absent claim isn't mistaken for
+// ordinary weather.
 pub fn App.unreported_towns(self) -> List<Text> {
-  @towns.filter(town => town.value.lacks_reading(@day)).map(town => town.name)
+  @towns
+    .filter(town => @shows_town(town.name) and town.value.lacks_reading(@day))
+    .map(town => town.name)
 }

@@ -1,7 +1,8 @@
 // The main screen, and what each key does.
 import extra/term_ui as ui
-import extra/tui { Run }
-import ./app { App }
+import extra/tui { Run, Style }
+import ./app { App, TownPicker }
+import ./contests { Topic }
 import ./findings { Finding }
 import ./styles
 import ./wording
@@ -12,6 +13,8 @@ const claim_columns = [
   ui.TableColumn { title: "Claim" },
   ui.TableColumn { title: "Gaps", width: :fit, align: :right },
 ]
+
+const topic_keys: [(Char, Topic); 3] = [('h', :heat), ('c', :cold), ('r', :rain)]
 
 // This runs again after every key, so it changes the state only inside a handler.
 pub fn show(edit app: App) {
@@ -25,8 +28,10 @@ pub fn show(edit app: App) {
     }
   }
 
+  narrowing_keys(edit app)
   if ui.is_pressed(:char('q'), help: "quit") { ui.quit() }
   ui.key_help()
+  if app.picker is not none { town_dialog(edit app) }
 }
 
 fn title_bar(app: App) {
@@ -38,21 +43,74 @@ fn title_bar(app: App) {
     runs.push(Run { text: " (not today)", style: styles.warning })
   }
 
+  runs.push(Run { text: "  [ ] change the day", style: styles.muted })
   ui.styled_text(runs, wraps: false)
 }
 
+// Shows what the list is narrowed to.
+fn narrowing_bar(app: App) {
+  var runs: List<Run> = [tab("all", app.topic is none, styles.plain)]
+  for topic in Topic.all {
+    runs.push(tab(topic.name, app.topic == topic, styles.of_topic(topic)))
+  }
+
+  runs.push(Run { text: " in {app.town else "all towns"}" })
+  ui.styled_text(runs, wraps: false)
+}
+
+fn tab(title: Str, is_chosen: Bool, style: Style) -> Run {
+  Run { text: " {title} ", style: Style { ..style, reverse: is_chosen } }
+}
+
+fn narrowing_keys(edit app: App) {
+  if ui.is_pressed(:char('t'), help: "town") { app.picker = TownPicker {} }
+  for (key, topic) in topic_keys {
+    if ui.is_pressed(:char(key), help: topic.name) { app.narrow_to_topic(topic) }
+  }
+
+  if ui.is_pressed(:char('a'), help: "all") { app.narrow_to_topic(none) }
+  if ui.is_pressed(:char('[')) { app.step_day(-1) }
+  if ui.is_pressed(:char(']')) { app.step_day(1) }
+}
+
+fn town_dialog(edit app: App) {
+  ui.dialog("towns", "Town", () => {
+    var picker = app.picker else TownPicker {}
+    is_submitted = ui.text_input("query", edit picker.query, placeholder: "Type part of a name")
+    if ui.has_changed("query", picker.query) { picker.selected = 0 }
+    choices = app.town_choices(picker.query)
+    picker.selected = ui.list(
+      "choices",
+      choices.size,
+      picker.selected,
+      takes_focus: false,
+      height: :fixed(8),
+      row => { ui.label(choices[row] else "All towns") },
+    )
+
+    if is_submitted and choices.get(picker.selected) is some(town) {
+      app.narrow_to_town(town)
+    } else {
+      app.picker = if ui.is_pressed(:escape, help: "cancel") { none } else { picker }
+    }
+  })
+}
+
 fn claim_list(edit app: App) {
+  listed = app.listed()
   ui.column(height: :fill, padding: (1, 0), () => {
-    if app.listed.is_empty() {
+    narrowing_bar(app)
+    ui.separator()
+    if listed.is_empty() {
       ui.text("\nNothing stands out on this day.", align: :center)
       ui.spacer()
     } else {
       app.selected = ui.table_list(
         "claims",
         claim_columns,
-        app.listed.size,
+        listed.size,
         app.selected,
-        (row, column) => { claim_cell(app.listed[row].value, column) },
+        (row, column) => { claim_cell(listed[row].value, column) },
       )
     }
 

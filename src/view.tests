@@ -46,7 +46,7 @@ fn has_row(screen: Text, row: Str) -> Bool {
 
 test "the list is ranked, marks gaps, and names the towns that haven't reported" {
   screen = screen_after([])
-  expect has_row(screen.lines()[2], "1 in 6,940 Åby Earliest frost on record")
+  expect has_row(screen.lines()[4], "1 in 6,940 Åby Earliest frost on record")
   expect has_row(screen, "1 in 3,281 Ashby Wettest day in nine years 12 days")
   expect has_row(screen, "Readings missing on this day: Tarn")
   expect has_row(screen, "On 9 October 2019, Åby had a low of -1°C")
@@ -56,7 +56,7 @@ test "the list is ranked, marks gaps, and names the towns that haven't reported"
 test "p chooses the selected claim" {
   var app = region()
   _ = type_keys(edit app, [down, "p"])
-  expect app.chosen_sentence == wording.sentence(app.listed[1].value)
+  expect app.chosen_sentence == wording.sentence(app.listed()[1].value)
 }
 
 test "an old day says that it's old, and an empty list has nothing to print" {
@@ -64,4 +64,44 @@ test "an old day says that it's old, and an empty list has nothing to print" {
   screen = type_keys(edit app, ["p"])
   expect screen.contains("1 January 1999 (not today)") and screen.contains("Nothing stands out")
   expect app.chosen_sentence is none
+}
+
+fn towns_listed_after(groups: [Str]) -> List<Text> {
+  var app = region()
+  _ = type_keys(edit app, groups)
+  Set.of(app.listed().map(finding => finding.town.name)).keys()
+}
+
+test "h, c and r narrow by topic, and a widens again" {
+  expect towns_listed_after(["h"]) == ["Orsk"]
+  expect towns_listed_after(["h", "c"]) == ["Åby"]
+  expect towns_listed_after(["r"]) == ["Ashby"]
+  expect towns_listed_after(["r", "a"]) == ["Åby", "Ashby", "Orsk"]
+}
+
+test "t picks a town by typing or by the arrows" {
+  expect towns_listed_after(["t", "aby\r"]) == ["Åby"]
+  expect towns_listed_after(["t", down, down, "\r"]) == ["Orsk"]
+  expect towns_listed_after(["t", down, down, "by\r"]) == ["Ashby"]
+  expect towns_listed_after(["taby\r", "t\r"]).size == 3
+  expect towns_listed_after(["t", "quorn\r", "\x1b", "r"]) == ["Ashby"]
+}
+
+test "a town and a topic narrow together" {
+  screen = screen_after(["torsk\r", "r"])
+  expect screen.contains("in Orsk") and screen.contains("Nothing stands out")
+  expect not screen.contains("Tarn")
+}
+
+test "keys that are typed ahead print the narrowed list's first claim" {
+  var app = region()
+  _ = type_keys(edit app, ["{down}{down}{down}torsk\rp"])
+  expect app.chosen_sentence == wording.sentence(app.listed()[0].value)
+  expect app.listed()[0].town.name == "Orsk"
+}
+
+test "[ and ] change the day" {
+  expect screen_after(["["]).contains("8 October 2019 (not today)")
+  expect not screen_after(["["]).contains("Earliest frost")
+  expect screen_after(["[", "]"]) == screen_after([])
 }
