@@ -4,6 +4,7 @@ import ./contests { Topic }
 import ./findings { Finding }
 import ./history { Day, Town }
 import ./ranking
+import ./support { Support }
 import ./wording
 
 // The state is copied for each key, so whatever is large is Frozen.
@@ -19,6 +20,9 @@ pub type App {
   pub readonly topic: Topic? = none,
   pub selected: Size = 0,
   pub picker: TownPicker? = none,
+  // The claim that's open, if one is.
+  pub readonly opened: Frozen<Support>? = none,
+  pub selected_rival: Size = 0,
   // What to print once the screen has closed.
   pub readonly chosen_sentence: Text? = none,
 }
@@ -70,6 +74,13 @@ pub fn App.step_day(edit self, days: Int) {
   @day = Day.of(@day + days) else return
   (@ranked, @selected) = (rank(@towns, @day), 0)
 }
+
+pub fn App.open(edit self) {
+  @opened = @selection().map(finding => Frozen.of(support.gather(finding.value)))
+  @selected_rival = 0
+}
+
+pub fn App.close(edit self) { @opened = none }
 
 pub fn App.choose(edit self) {
   @chosen_sentence = @selection().map(finding => wording.sentence(finding.value))

@@ -5,6 +5,7 @@ import ./app { App, TownPicker }
 import ./contests { Topic }
 import ./findings { Finding }
 import ./styles
+import ./support_view
 import ./wording
 
 const claim_columns = [
@@ -19,19 +20,32 @@ const topic_keys: [(Char, Topic); 3] = [('h', :heat), ('c', :cold), ('r', :rain)
 // This runs again after every key, so it changes the state only inside a handler.
 pub fn show(edit app: App) {
   title_bar(app)
-  claim_list(edit app)
-  if app.selection() is some(finding) {
-    sentence_panel(finding.value)
-    if ui.is_pressed(:char('p'), help: "print") {
-      app.choose()
-      ui.quit()
+  if app.opened is some(support) {
+    sentence_panel(support.finding)
+    app.selected_rival = support_view.show(support.value, app.selected_rival)
+    if ui.is_pressed(:escape, help: "back") or ui.is_pressed(:left) { app.close() }
+    print_key(edit app)
+  } else {
+    claim_list(edit app)
+    if app.selection() is some(finding) {
+      sentence_panel(finding.value)
+      if ui.is_pressed(:enter, help: "open") or ui.is_pressed(:right) { app.open() }
+      print_key(edit app)
     }
+
+    narrowing_keys(edit app)
   }
 
-  narrowing_keys(edit app)
   if ui.is_pressed(:char('q'), help: "quit") { ui.quit() }
   ui.key_help()
   if app.picker is not none { town_dialog(edit app) }
+}
+
+fn print_key(edit app: App) {
+  if ui.is_pressed(:char('p'), help: "print") {
+    app.choose()
+    ui.quit()
+  }
 }
 
 fn title_bar(app: App) {
@@ -43,7 +57,8 @@ fn title_bar(app: App) {
     runs.push(Run { text: " (not today)", style: styles.warning })
   }
 
-  runs.push(Run { text: "  [ ] change the day", style: styles.muted })
+  hint = if app.opened is none { "[ and ] change the day" } else { "Tab changes the panel" }
+  runs.push(Run { text: "   {hint}", style: styles.muted })
   ui.styled_text(runs, wraps: false)
 }
 

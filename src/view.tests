@@ -105,3 +105,41 @@ test "[ and ] change the day" {
   expect not screen_after(["["]).contains("Earliest frost")
   expect screen_after(["[", "]"]) == screen_after([])
 }
+
+test "Enter opens a claim into its rivals and gaps, and Escape goes back" {
+  screen = screen_after(["r", "\r"])
+  expect has_row(screen, "9 Oct 2019 40 mm this claim")
+  expect has_row(screen, "1 May 2015 35 mm fell short")
+  expect has_row(screen, "»3 Oct 2010 50 mm exceeded it")
+  expect has_row(screen, "1–12 Jan 2012, 12 days")
+  expect screen_after(["r", down, "\r", "\x1b"]) == screen_after(["r", down])
+}
+
+test "a rival shows the days around it" {
+  screen = screen_after(["r", "\r", down.repeat(6)])
+  expect has_row(screen, "30 Sep 2010 0 mm") and has_row(screen, "6 Oct 2010 0 mm")
+}
+
+test "whatever keys are pressed, p prints the sentence that's on the screen" (choices: List<u8>) {
+  set_time_limit(120s)
+  var app = region(), session = ui.Session.new((400, 24))
+  var screen = render(edit session, edit app)
+  for choice in choices.first_items(20) {
+    events = session.active_events()
+    session.send_event(events[choice % events.size])
+    next_screen = render(edit session, edit app)
+    if app.chosen_sentence is some(sentence) { expect screen.contains(sentence) }
+    if session.has_quit() { return }
+    screen = next_screen
+  }
+}
+
+test "the keys still work on a tiny terminal" {
+  var app = region(), session = ui.Session.new((each(1, 20), each(1, 6)))
+  for keys in [each("", "t\r", "\r"), "p"] {
+    session.send_keys(keys)
+    _ = render(edit session, edit app)
+  }
+
+  expect app.chosen_sentence is not none
+}

@@ -139,26 +139,32 @@ fn when(occasion: Occasion) -> Text {
   if occasion.first == occasion.last { "on {dates(occasion)}" } else { "from {dates(occasion)}" }
 }
 
-fn dates(occasion: Occasion) -> Text { date_range(occasion.first, occasion.last) }
+// Returns "3 to 5 October 2017".
+fn dates(occasion: Occasion) -> Text {
+  date_range(occasion.first, occasion.last, " to ", month_name)
+}
 
-// Returns "3 to 5 October 2017", leaving out the parts of the first date that the last repeats.
-pub fn date_range(first_day: Day, last_day: Day) -> Text {
+pub fn long_date(day: Day) -> Text { date_range(day, day, " to ", month_name) }
+
+// Returns "3–5 Oct 2017".
+pub fn short_range(first: Day, last: Day) -> Text {
+  date_range(first, last, "–", date => month_name(date).first_bytes(3))
+}
+
+// Leaves out the parts of the first date that the last repeats.
+fn date_range(first_day: Day, last_day: Day, joiner: Str, month: fn(time.Date) -> Text) -> Text {
   (first, last) = (date_of(first_day), date_of(last_day))
-  if first == last { return long_date(last_day) }
-  if first.year != last.year { return "{long_date(first_day)} to {long_date(last_day)}" }
-  if first.month != last.month {
-    return "{first.day} {month_name(first)} to {long_date(last_day)}"
+  end = "{last.day} {month(last)} {last.year}"
+  if first == last { return end }
+  if first.year != last.year {
+    return "{first.day} {month(first)} {first.year}{joiner}{end}"
   }
 
-  "{first.day} to {long_date(last_day)}"
+  if first.month != last.month { return "{first.day} {month(first)}{joiner}{end}" }
+  "{first.day}{joiner}{end}"
 }
 
-pub fn long_date(day: Day) -> Text {
-  date = date_of(day)
-  "{date.day} {month_name(date)} {date.year}"
-}
-
-fn month_name(date: time.Date) -> Str { time.month_names[date.month - 1] }
+fn month_name(date: time.Date) -> Text { time.month_names[date.month - 1] }
 
 fn number(count: Int) -> Text { small_numbers.get(count) else count.with_commas() }
 
