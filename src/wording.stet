@@ -19,8 +19,10 @@ pub fn headline(finding: Finding) -> Text {
   match finding.standing {
     :record => "{capitalized(title)} on record"
     :tied(_) => "Ties the {title} on record"
-    :since(rival) =>
-      "{capitalized(title)} {in_years(rival, finding.today) else "since {dates(rival)}"}"
+    :since(rival) => {
+      reach = in_years(rival, finding.today) else "since {short_range(rival.first, rival.last)}"
+      "{capitalized(title)} {reach}"
+    }
   }
 }
 

@@ -29,7 +29,7 @@ test "years are rounded down, and a short reach gives the date" {
   expect words(warmest, ["2010-10-10 21", "2019-10-09 20"]).0 == "Warmest day in eight years"
   expect words(warmest, ["2017-10-10 21", "2019-10-09 20"])
     == (
-      "Warmest day since 10 October 2017",
+      "Warmest day since 10 Oct 2017",
       "On 9 October 2019, Ashby had a high of 20°C, its warmest day since the 21°C of 10 October 2017.",
     )
 }
