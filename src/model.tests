@@ -1,0 +1,223 @@
+// Checks every contest against a slow model, on made-up histories that are full of ties and gaps.
+// The model works on dates, and shares no calculation with the program.
+import random
+import time { Date }
+import ./contests { Contest }
+import ./findings
+import ./history { Measure, Town, date_of }
+import ./seasons { Race }
+
+// One measure's readings, in whole units, and every date from the first reading to today.
+type Log { readings: Map<Date, Int>, dates: List<Date>, today: Date }
+
+type Entry { first: Date, last: Date, value: Int?, observed_days: Int }
+
+type Verdict { kind: Text, rival: (Date, Date)?, rarity: Int, missing: List<Date> }
+
+fn shifted(date: Date, days: Int) -> Date { date.plus_days(days) else panic("it's a recent date") }
+
+fn is_kind(log: Log, kind: Str, date: Date) -> Bool {
+  reading = log.readings.get(date) else return false
+  match kind {
+    "hot" => reading >= 30
+    "frost" => reading <= 0
+    "dry" => reading == 0
+    else => reading > 0
+  }
+}
+
+fn window_entry(log: Log, kind: Str, span: Int, last: Date) -> Entry {
+  first = shifted(last, 1 - span)
+  readings = first.through(last).filter_map(date => log.readings.get(date))
+  is_whole = readings.size == span
+  total = if kind.starts_with("cold") { -readings.sum() } else { readings.sum() }
+  Entry {
+    first: if first < log.dates[0] { log.dates[0] } else { first },
+    last,
+    value: if is_whole or kind == "wet" { total } else { none },
+    observed_days: if is_whole { 1 } else { 0 },
+  }
+}
+
+fn streak_entry(log: Log, kind: Str, last: Date) -> Entry {
+  var length = 0
+  while is_kind(log, kind, shifted(last, -length)) { length += 1 }
+  observed_days = if log.readings.has(last) { 1 } else { 0 }
+  Entry { first: shifted(last, 1 - length), last, value: length, observed_days }
+}
+
+// Returns the year in which a date's season began, and a number that's higher for a rarer date.
+fn season_position(race: Race, date: Date) -> (Int, Int) {
+  has_wrapped = race.season is :from_july and date.month < 7
+  lateness = date.month * 100 + date.day + if has_wrapped { 1200 } else { 0 }
+  (
+    if has_wrapped { date.year - 1 } else { date.year },
+    if race.edge is :latest { lateness } else { -lateness },
+  )
+}
+
+fn season_entry(log: Log, race: Race, year: Int) -> Entry {
+  observed =
+    log.dates.filter(date => season_position(race, date).0 == year and log.readings.has(date))
+  observed_days = if observed.any(date => matters(log, :season(race), date)) {
+    observed.size
+  } else {
+    0
+  }
+
+  events = observed.filter(date => is_kind(log, race.condition.name, date))
+  event = (if race.edge is :latest { events.last() } else { events.first() })
+    else return Entry { first: log.today, last: log.today, value: none, observed_days }
+  Entry { first: event, last: event, value: season_position(race, event).1, observed_days }
+}
+
+fn matters(log: Log, contest: Contest, date: Date) -> Bool {
+  match contest {
+    :extreme(_, _, :month) => date.month == log.today.month
+    :extreme(_, _, :date) => (date.month, date.day) == (log.today.month, log.today.day)
+    :season(race) => season_position(race, date).1 >= season_position(race, log.today).1
+    else => true
+  }
+}
+
+// Returns a contest's entries in order, ending with today's, or none if today can't enter.
+fn entries(log: Log, contest: Contest) -> List<Entry>? {
+  match contest {
+    :extreme(extreme, span, _) => {
+      now = window_entry(log, extreme.name, span, log.today)
+      if now.observed_days == 0 or (extreme is :wet and now.value == 0) { return none }
+      log.dates
+        .filter(date => matters(log, contest, date))
+        .map(date => window_entry(log, extreme.name, span, date))
+    }
+    :streak(condition) => {
+      if streak_entry(log, condition.name, log.today).value is some(0 | 1 | 2) { return none }
+      log.dates.map(date => streak_entry(log, condition.name, date))
+    }
+    :season(race) => {
+      this_year = season_position(race, log.today).0
+      is_first_half = (log.today.month < 7) == (race.season is :from_january)
+      now = season_entry(log, race, this_year)
+      if is_first_half != (race.edge is :earliest) or now.value is none or now.last != log.today {
+        return none
+      }
+
+      first_year = season_position(race, log.dates[0]).0
+      List.filled_by(this_year - first_year + 1, at => season_entry(log, race, first_year + at))
+    }
+  }
+}
+
+fn expected_verdict(log: Log, contest: Contest) -> Verdict? {
+  var past = try entries(log, contest)
+  now = try past.pop()
+  value = try now.value
+  var rival: Entry? = none, rarity = 1
+  for entry in reverse past {
+    if entry.value is some(other) and other >= value {
+      rival = entry
+      break
+    }
+
+    rarity += entry.observed_days
+  }
+
+  var kind = "record", start = log.dates[0]
+  if rival is some(named) {
+    if named.last >= now.first { return none }
+    if past.any(entry => entry.value is some(other) and other > value) {
+      (kind, start) = ("since", named.first)
+    } else {
+      kind = "tied"
+      holders = 1 + past.count(entry => entry.value == value)
+      rarity = max(rarity, (1 + past.sum(entry => entry.observed_days)) / holders)
+    }
+  }
+
+  if rarity < 10 { return none }
+  missing = log.dates.filter(
+    date => date >= start and matters(log, contest, date) and not log.readings.has(date)
+  )
+  Verdict { kind, rival: rival.map(named => (named.first, named.last)), rarity, missing }
+}
+
+fn actual_verdict(town: Frozen<Town>, contest: Contest, today: Date) -> Verdict? {
+  found = try findings.assess(town, contest, today.day_number())
+  Verdict {
+    kind: match found.standing {
+      :record => "record"
+      :tied(_) => "tied"
+      :since(_) => "since"
+    },
+    rival: found.standing.rival().map(rival => (date_of(rival.first), date_of(rival.last))),
+    rarity: found.rarity,
+    missing: found.missing.map(day => date_of(day)),
+  }
+}
+
+// The weather is usually mild, with spells of a few other values, and one of those ends the log.
+fn made_up_log(edit rng: random.Rng, measure: Measure, today: Date) -> Log {
+  values = match measure {
+    :high => [20, 10, 11, 30, 31]
+    :low => [5, -1, 0, 15, 16]
+    :rain => [0, 0, 1, 2, 9]
+  }
+
+  dates = shifted(today, -rng.below(5000)).through(today)
+  spell_odds = [2, 30, 400, 4000][rng.below(4)]
+  gap_odds = [4, 100, 10_000][rng.below(3)]
+  last_spell = dates.size - 1 - rng.below(2) * rng.below(6)
+  var readings = Map<Date, Int>(), value = values[0]
+  for at, date in dates {
+    if at == last_spell or (at < last_spell and rng.below(spell_odds) == 0) {
+      value = values[rng.below(5)]
+    } else if at < last_spell and rng.below(3) == 0 {
+      value = values[0]
+    }
+
+    if at == 0 or rng.below(gap_odds) != 0 { readings[date] = value }
+  }
+
+  // Chance alone seldom repeats a frost on the same date, which is what ties a season's record.
+  echo = today.plus_months(-12 * (1 + rng.below(5))) else panic("it's a recent date")
+  if rng.below(2) == 0 and echo > dates[0] { readings[echo] = value }
+  Log { readings, dates, today }
+}
+
+// Returns the kinds of verdict that were reached, such as "streak tied".
+fn compare_with_model(seed: u64) -> List<Text> {
+  var rng = random.new(seed), town = Town("Ashby", :metric), kinds = List<Text>()
+  leap_day = Date { year: 2024, month: 2, day: 29 }
+  today = if rng.below(4) == 0 {
+    shifted(leap_day, rng.below(3) - 1)
+  } else {
+    shifted(leap_day, rng.below(730))
+  }
+
+  measure = Measure.all[rng.below(3)]
+  log = made_up_log(edit rng, measure, today)
+  for date, reading in log.readings { town.series(measure).put(date.day_number(), reading * 1000) }
+
+  frozen = Frozen.of(town)
+  for contest in contests.all(frozen.value, today.day_number()) {
+    if contest.measure() != measure { continue }
+    expected = expected_verdict(log, contest)
+    expect actual_verdict(frozen, contest, today) == expected
+    family = match contest {
+      :extreme(..) => "extreme"
+      :streak(_) => "streak"
+      :season(_) => "season"
+    }
+
+    if expected is some(verdict) { kinds.push("{family} {verdict.kind}") }
+  }
+
+  kinds
+}
+
+test "every contest agrees with the model, on histories that reach every kind of verdict" {
+  set_time_limit(120s)
+  var kinds = Set<Text>()
+  for seed in 0..600 { kinds.extend(compare_with_model(u64(seed))) }
+  expect kinds.size == 9
+}
