@@ -1,4 +1,5 @@
 // Drops the findings that stronger ones imply, and puts the rest in order of rarity.
+import parallel
 import ./contests { Contest }
 import ./findings { Finding, find_all }
 import ./history { Day, Town }
@@ -7,7 +8,8 @@ import ./history { Day, Town }
 pub fn rank(towns: [Frozen<Town>], today: Day) -> List<Finding> {
   claim every at in 1..result.size { result[at - 1].rarity >= result[at].rarity }
 
-  var ranked = towns.flat_map(town => strongest(find_all(town, today)))
+  by_town = parallel.map(towns, town => strongest(find_all(town, today)))
+  var ranked = by_town.flat_map(findings => findings)
   ranked.sort_by(finding => -finding.rarity)
   ranked
 }
