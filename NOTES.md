@@ -14,3 +14,26 @@ The spec is a brief, so these were decided without the owner.
 5. No claim is listed beside a stronger one that implies it, and no claim is dropped without one.
 6. The rarest claim comes first.
 7. The sentence that's printed is the one for the claim that I chose.
+
+## Other rules
+**Comparing**
+- A claim is listed only if its rarity is at least 1 in 10. A tied record's rarity is shared among the days that hold it, unless the wait since the last of them is longer.
+- Days after the one that's being reported on are ignored.
+- A claim about several days needs a reading for each of its own. Its rivals include runs that overlap it, so a storm isn't claimed again as it passes.
+- A past run with a gap is still a rival if the rain that was observed is enough. A run of temperatures with a gap isn't compared.
+- Runs of warm or cold days are compared by their highs.
+- A frost is a low of 0°C or 32°F or less. A hot day reaches 30°C or 90°F. A wet day has any measurable rain. A streak is at least three days long.
+- The frost season starts on 1 July, and the hot season on 1 January. They swap for a town whose Julys are colder than its Januaries.
+- "Earliest" is claimed only in a season's first half, and "latest" only in its second. Either has to beat a season that was observed, and the same calendar date is a tie.
+- "In nine years" is rounded down. Under two years, the claim gives only the date.
+
+**Gaps and implied claims**
+- A record, or a tied one, reaches back to the town's first reading of that measure. Days before that aren't gaps.
+- A gap counts only if the claim compares that day. A missing July day is no gap in the warmest January day.
+- One claim implies another if it says that today beat every day that the other does, by the same measure. A record or a tie is dropped only for another record or tie. The wettest three days don't imply the wettest day.
+- An open claim shows the rival that it names, the five closest since then and the five strongest before, leaving out any that overlap.
+
+**Files**
+- A reading has at most three decimal places, and lies within -95 to 65°C, -140 to 150°F, 0 to 2,000 mm or 0 to 80 inches. That refuses a code for "missing" such as -9999, but one inside the range, such as -99°F, is taken for weather.
+- Two different readings for one town, day and measure stop the program. Town names are matched whatever their case.
+- The list names the towns that lack one of the day's readings, and the title says when the day isn't today.
