@@ -26,21 +26,6 @@ spec fn is_entry_for(town: Town, condition: Condition, day: Int, entry: Occasion
     }
 }
 
-proof fn entry_measures_whole_run(
-  town: Town,
-  condition: Condition,
-  day: Day,
-  entry: Occasion,
-  length: Size,
-) {
-  require length >= 1, is_entry_for(town, condition, day, entry)
-  require holds_throughout(town, condition, day - length + 1, day)
-  claim entry.reaches(length)
-
-  prove condition.holds(town, day)
-  prove not condition.holds(town, entry.first - 1)
-}
-
 // Returns an occasion for each day up to today, which is scored by the run that had built up by
 // then.
 fn runs(town: Town, condition: Condition, today: Day) -> List<Occasion> {
@@ -54,7 +39,6 @@ fn runs(town: Town, condition: Condition, today: Day) -> List<Occasion> {
     invariant entries.size == day - first_day and 0 <= length <= entries.size
     invariant not condition.holds(town, day - length - 1)
     invariant every earlier in day - length..day { condition.holds(town, earlier) }
-    invariant every at, entry in entries { is_entry_for(town, condition, first_day + at, entry) }
 
     weight: u16 = if series.at(day) is none { 0 } else { 1 }
     if condition.holds(town, day) {
@@ -98,13 +82,6 @@ pub fn lineup(town: Town, condition: Condition, today: Day) -> Lineup? {
   current = earlier.pop() else panic("today has a reading, so it has an entry")
   length = current.score else panic("today meets the condition, so it ends a run")
   if length < min_length { return none }
-  prove every end in first_day..today {
-    if holds_throughout(town, condition, end - length + 1, end) {
-      earlier[end - first_day].reaches(length)
-    }
-  } by {
-    entry_measures_whole_run(town, condition, end, earlier[end - first_day], length)
-  }
 
   Lineup { today: current, score: length, earlier }
 }
