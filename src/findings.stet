@@ -93,6 +93,29 @@ pub fn assess(town: Frozen<Town>, contest: Contest, today: Day) -> Finding? {
     }
   }
 
+  // Today had a frost, and the rival was an earlier season's first, or last, and did as well.
+  claim if result is some(found) and contest is :season(race) {
+    found.today.first == today
+      and found.today.last == today
+      and race.condition.holds(town.value, today)
+      and if found.standing.rival() is some(rival) {
+        rival.first == rival.last
+          and race.is_best_of_season(town.value, rival.last)
+          and race.season.year_of(rival.last) < race.season.year_of(today)
+          and not race.outdoes(today, rival.last)
+      }
+  }
+
+  // No frost was as early, or as late, in any season since the rival's, or ever if it's a record.
+  claim if result is some(found) and contest is :season(race) {
+    every day in readings.first..today {
+      if race.condition.holds(town.value, day) and not race.outdoes(today, day) {
+        found.standing.rival() is some(rival)
+          and race.season.year_of(day) <= race.season.year_of(rival.last)
+      }
+    }
+  }
+
   lineup = try contest.lineup(town.value, today)
   standing = judge(lineup.earlier, lineup.score)
 

@@ -56,3 +56,12 @@ test "south of the equator, an April frost is early" {
   expect outcome("2009-04-20", ["2003-07-01..2003-07-31 -2", "2009-04-20 0"])
     == "earliest frost, record, 0 missing"
 }
+
+test "a history may start in the calendar's first year, partway through a season" {
+  var town = Town("Ashby", :metric)
+  for each_day in day("0000-01-01")..=day("0001-10-04") { town.lows.put(each_day, 10_000) }
+  town.lows.put(day("0001-10-04"), 0)
+  race = Race { condition: :frost, edge: :earliest, season: :from_july }
+  lineup = race.lineup(town, day("0001-10-04")) else panic("it's the season's first frost")
+  expect lineup.earlier.map(entry => entry.weight) == [0, 365]
+}
