@@ -2,10 +2,12 @@
 // The model works on dates, and shares no calculation with the program.
 import random
 import time { Date }
+import ./conditions { Condition }
 import ./contests { Contest }
+import ./extremes { Extreme }
 import ./findings
 import ./history { Measure, Town, date_of }
-import ./seasons { Race }
+import ./seasons { Race, Season }
 
 // One measure's readings, in whole units, and every date from the first reading to today.
 type Log { readings: Map<Date, Int>, dates: List<Date>, today: Date }
@@ -108,6 +110,51 @@ fn entries(log: Log, contest: Contest) -> List<Entry>? {
   }
 }
 
+fn has_colder_julys(log: Log) -> Bool {
+  past = log.dates.filter(date => date < log.today)
+  julys = past.filter(date => date.month == 7).filter_map(date => log.readings.get(date))
+  januaries = past.filter(date => date.month == 1).filter_map(date => log.readings.get(date))
+  julys.sum() * januaries.size < januaries.sum() * julys.size
+}
+
+// Lists what README.md says that the program looks for, in the readings of one measure.
+fn expected_contests(log: Log, measure: Measure) -> List<Contest> {
+  kinds: List<Extreme> = match measure {
+    :high => [:warm_day, :cold_day]
+    :low => [:warm_night, :cold_night]
+    :rain => [:wet]
+  }
+
+  var listed = List<Contest>()
+  for kind in kinds {
+    listed.extend([
+      :extreme(kind, 1, :all_year),
+      :extreme(kind, 1, :month),
+      :extreme(kind, 1, :date),
+    ])
+    if measure is not :low {
+      listed.extend([:extreme(kind, 3, :all_year), :extreme(kind, 7, :all_year)])
+    }
+  }
+
+  if measure is :rain {
+    return listed + [:extreme(:wet, 30, :all_year), :streak(:dry), :streak(:wet)]
+  }
+
+  condition: Condition = if measure is :high { :hot } else { :frost }
+  season: Season = if (condition is :hot) == has_colder_julys(log) {
+    :from_july
+  } else {
+    :from_january
+  }
+
+  listed + [
+    :streak(condition),
+    :season(Race { condition, edge: :earliest, season }),
+    :season(Race { condition, edge: :latest, season }),
+  ]
+}
+
 fn expected_verdict(log: Log, contest: Contest) -> Verdict? {
   var past = try entries(log, contest)
   now = try past.pop()
@@ -167,6 +214,7 @@ fn made_up_log(edit rng: random.Rng, measure: Measure, today: Date) -> Log {
   spell_odds = [2, 30, 400, 4000][rng.below(4)]
   gap_odds = [4, 100, 10_000][rng.below(3)]
   last_spell = dates.size - 1 - rng.below(2) * rng.below(6)
+  cool_month = [1, 7, 0][rng.below(3)]  // With 0, chance decides which hemisphere it's in.
   var readings = Map<Date, Int>(), value = values[0]
   for at, date in dates {
     if at == last_spell or (at < last_spell and rng.below(spell_odds) == 0) {
@@ -175,7 +223,10 @@ fn made_up_log(edit rng: random.Rng, measure: Measure, today: Date) -> Log {
       value = values[0]
     }
 
-    if at == 0 or rng.below(gap_odds) != 0 { readings[date] = value }
+    is_cool = measure is not :rain and date.month == cool_month and value == values[0]
+    if at == 0 or rng.below(gap_odds) != 0 {
+      readings[date] = if is_cool { value - 2 } else { value }
+    }
   }
 
   // Chance alone seldom repeats a frost on the same date, which is what ties a season's record.
@@ -199,14 +250,17 @@ fn compare_with_model(seed: u64) -> List<Text> {
   for date, reading in log.readings { town.series(measure).put(date.day_number(), reading * 1000) }
 
   frozen = Frozen.of(town)
-  for contest in contests.all(frozen.value, today.day_number()) {
-    if contest.measure() != measure { continue }
+  entered =
+    contests.all(frozen.value, today.day_number()).filter(contest => contest.measure() == measure)
+  wanted = expected_contests(log, measure)
+  expect entered.size == wanted.size and wanted.all(contest => entered.has(contest))
+  for contest in wanted {
     expected = expected_verdict(log, contest)
     expect actual_verdict(frozen, contest, today) == expected
     family = match contest {
       :extreme(..) => "extreme"
       :streak(_) => "streak"
-      :season(_) => "season"
+      :season(_) => if has_colder_julys(log) { "southern season" } else { "northern season" }
     }
 
     if expected is some(verdict) { kinds.push("{family} {verdict.kind}") }
@@ -219,5 +273,5 @@ test "every contest agrees with the model, on histories that reach every kind of
   set_time_limit(120s)
   var kinds = Set<Text>()
   for seed in 0..600 { kinds.extend(compare_with_model(u64(seed))) }
-  expect kinds.size == 9
+  expect kinds.size == 12
 }

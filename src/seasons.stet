@@ -28,15 +28,18 @@ pub fn races(town: Town, today: Day) -> List<Race> {
 // The files don't say where a station is, but its Julys are colder than its Januaries if it's south
 // of the equator.
 fn is_southern(temperatures: Series, today: Day) -> Bool {
-  july = monthly_mean(temperatures, 7, today) else return false
-  january = monthly_mean(temperatures, 1, today) else return false
-  july < january
+  (july_total, july_days) = monthly_total(temperatures, 7, today)
+  (january_total, january_days) = monthly_total(temperatures, 1, today)
+
+  // This compares the means without rounding them. It's false if either month was never observed.
+  july_total * january_days < january_total * july_days
 }
 
-fn monthly_mean(temperatures: Series, month: Int, today: Day) -> Int? {
+// Returns the total of a month's readings in all years, and their number.
+fn monthly_total(temperatures: Series, month: Int, today: Day) -> (Int, Int) {
   readings = days_where(temperatures.first, today, day => date_of(day).month == month)
     .filter_map(day => temperatures.at(day))
-  if readings.is_empty() { none } else { readings.sum(reading => Int(reading)) / readings.size }
+  (readings.sum(reading => Int(reading)), readings.size)
 }
 
 // The year in which the day's season began.

@@ -65,3 +65,16 @@ test "a history may start in the calendar's first year, partway through a season
   lineup = race.lineup(town, day("0001-10-04")) else panic("it's the season's first frost")
   expect lineup.earlier.map(entry => entry.weight) == [0, 365]
 }
+
+test "south of the equator, an October hot day is early, and an April one is late" {
+  winter = "2003-07-01..2003-07-31 5"
+  expect outcome("2009-10-20", [winter, "2005-10-20 30", "2009-10-20 30"], :high)
+    == "earliest hot, tied 2005-10-20, 0 missing"
+  expect outcome("2009-04-20", [winter, "2005-04-21 30", "2009-04-20 30"], :high)
+    == "latest hot, since 2005-04-21, 0 missing"
+}
+
+test "a town is southern if its Julys are colder at all, and not if they're the same" {
+  expect outcome("2009-04-20", ["2003-01-01 10.001", "2009-04-20 0"]).starts_with("earliest frost")
+  expect outcome("2009-04-20", ["2009-04-20 0"]).starts_with("latest frost")
+}
