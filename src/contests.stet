@@ -3,7 +3,7 @@ import ./conditions { Condition }
 import ./extremes { Extreme, Scope, Span }
 import ./history { Day, Measure, Series, Town }
 import ./seasons { Race }
-import ./standing { Lineup }
+import ./standing { Lineup, Occasion }
 import ./streaks
 
 pub type Contest = extreme(Extreme, Span, Scope) | streak(Condition) | season(Race)
@@ -59,8 +59,99 @@ pub fn Contest.covers(self, day: Day, today: Day) -> Bool {
   }
 }
 
+// Whether the town's readings bear out an occasion's days and its score.
+pub spec fn Contest.is_real(self, town: Town, occasion: Occasion) -> Bool {
+  match self {
+    :extreme(extreme, span, _) => occasion
+        == extremes.window(town.series(extreme.measure), extreme, span, occasion.last)
+      and occasion.score is not none
+    :streak(condition) => streaks.is_run(town, condition, occasion)
+    :season(race) => occasion.first == occasion.last
+      and occasion.score == race.score(occasion.last)
+      and race.condition.holds(town, occasion.last)
+  }
+}
+
+// Whether the readings up to `day` equaled or exceeded today's.
+pub spec fn Contest.is_reached(self, town: Town, day: Day, today: Occasion) -> Bool {
+  match self {
+    :extreme(extreme, span, scope) => scope.covers(day, today.last)
+      and extremes.margin(town, extreme, span, day, today.last) is some(margin)
+      and margin >= 0
+    :streak(condition) =>
+      streaks.holds_throughout(town, condition, day - (today.last - today.first), day)
+    :season(race) => race.condition.holds(town, day) and not race.outdoes(today.last, day)
+  }
+}
+
+// Whether the readings up to `day` exceeded today's.
+pub spec fn Contest.is_exceeded(self, town: Town, day: Day, today: Occasion) -> Bool {
+  match self {
+    :extreme(extreme, span, scope) => scope.covers(day, today.last)
+      and extremes.margin(town, extreme, span, day, today.last) is some(margin)
+      and margin > 0
+    :streak(condition) =>
+      streaks.holds_throughout(town, condition, day - (today.last - today.first) - 1, day)
+    :season(race) => race.condition.holds(town, day) and race.outdoes(day, today.last)
+  }
+}
+
+// Whether `day` is more recent than an occasion. A season has only one earliest frost, and the
+// frosts that follow it aren't occasions of their own.
+pub spec fn Contest.is_more_recent(self, day: Day, occasion: Occasion) -> Bool {
+  if self is :season(race) and race.edge is :earliest {
+    race.season.year_of(day) > race.season.year_of(occasion.last)
+  } else {
+    day > occasion.last
+  }
+}
+
+// Whether `past` really happened before today, and its score says truly how the two compare.
+pub spec fn Contest.is_rival(self, town: Town, past: Occasion, today: Occasion) -> Bool {
+  @is_real(town, past)
+    and town.series(@measure()).first <= past.last < today.last
+    and today.score is some(score)
+    and past.reaches(score) == @is_reached(town, past.last, today)
+    and past.exceeds(score) == @is_exceeded(town, past.last, today)
+    and if self is :season(race) {
+      race.is_best_of_season(town, past.last)
+        and race.season.year_of(past.last) < race.season.year_of(today.last)
+    }
+}
+
 // Returns none if today doesn't take part.
 pub fn Contest.lineup(self, town: Town, today: Day) -> Lineup? {
+  claim if result is some(found) {
+    @is_real(town, found.today)
+      and found.today.last == today
+      and found.today.score == found.score
+      and not found.today.is_partial
+  }
+
+  // No rival is made up.
+  claim if result is some(found) {
+    every past in found.earlier {
+      if past.score is not none { @is_rival(town, past, found.today) }
+    }
+  }
+
+  // None that did as well as today is left out.
+  claim if result is some(found) {
+    every day in town.series(@measure()).first..today {
+      if @is_reached(town, day, found.today) {
+        any past in found.earlier { past.reaches(found.score) and not @is_more_recent(day, past) }
+      }
+    }
+  }
+
+  claim if result is some(found) {
+    every day in town.series(@measure()).first..today {
+      if @is_exceeded(town, day, found.today) {
+        any past in found.earlier { past.exceeds(found.score) }
+      }
+    }
+  }
+
   series = town.series(@measure())
   match self {
     :extreme(extreme, span, scope) => extremes.lineup(series, extreme, span, scope, today)

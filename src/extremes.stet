@@ -1,5 +1,5 @@
 // Contests for the warmest, coldest or wettest day, or run of days.
-import ./history { Day, Measure, Series, date_of, days_where }
+import ./history { Day, Measure, Series, Town, date_of, days_where }
 import ./standing { Lineup, Occasion }
 
 // A reading times `sign` is its score.
@@ -32,6 +32,7 @@ pub fn Scope.covers(self, day: Day, today: Day) -> Bool {
 pub fn window(series: Series, extreme: Extreme, span: Span, last: Day) -> Occasion {
   spec days = range_list(last - span + 1, last + 1)
   claim result.last == last and result.first <= last
+  claim if series.first <= last { result.first == max(last - span + 1, series.first) }
   claim result.is_partial == any day in days { series.at(day) is none }
   claim (result.score is not none) == (extreme is :wet or not result.is_partial)
   claim if result.score is some(score) {
@@ -54,6 +55,12 @@ pub fn window(series: Series, extreme: Extreme, span: Span, last: Day) -> Occasi
     is_partial,
     weight: if is_partial { 0 } else { 1 },
   }
+}
+
+// How far the days that end on `day` outscored those that end today, if they can be compared.
+pub spec fn margin(town: Town, extreme: Extreme, span: Span, day: Day, today: Day) -> Int? {
+  series = town.series(extreme.measure)
+  (try window(series, extreme, span, day).score) - (try window(series, extreme, span, today).score)
 }
 
 // Returns none if any of today's own days is missing, or if the contest is for rain and none fell.

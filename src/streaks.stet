@@ -19,6 +19,7 @@ pub spec fn is_run(town: Town, condition: Condition, run: Occasion) -> Bool {
 
 spec fn is_entry_for(town: Town, condition: Condition, day: Int, entry: Occasion) -> Bool {
   entry.last == day
+    and not entry.is_partial
     and if condition.holds(town, day) {
       is_run(town, condition, entry)
     } else {
@@ -58,6 +59,7 @@ pub fn lineup(town: Town, condition: Condition, today: Day) -> Lineup? {
   spec first_day = town.series(condition.measure).first
   claim if result is some(found) {
     is_run(town, condition, found.today)
+      and not found.today.is_partial
       and found.today.last == today
       and found.today.score == found.score
   }
