@@ -61,6 +61,7 @@ pub fn Contest.covers(self, day: Day, today: Day) -> Bool {
 
 // Whether the town's readings bear out an occasion's days and its score.
 pub spec fn Contest.is_real(self, town: Town, occasion: Occasion) -> Bool {
+  opaque
   match self {
     :extreme(extreme, span, _) => occasion
         == extremes.window(town.series(extreme.measure), extreme, span, occasion.last)
@@ -74,6 +75,7 @@ pub spec fn Contest.is_real(self, town: Town, occasion: Occasion) -> Bool {
 
 // Whether the readings up to `day` equaled or exceeded today's.
 pub spec fn Contest.is_reached(self, town: Town, day: Day, today: Occasion) -> Bool {
+  opaque
   match self {
     :extreme(extreme, span, scope) => scope.covers(day, today.last)
       and extremes.margin(town, extreme, span, day, today.last) is some(margin)
@@ -86,6 +88,7 @@ pub spec fn Contest.is_reached(self, town: Town, day: Day, today: Occasion) -> B
 
 // Whether the readings up to `day` exceeded today's.
 pub spec fn Contest.is_exceeded(self, town: Town, day: Day, today: Occasion) -> Bool {
+  opaque
   match self {
     :extreme(extreme, span, scope) => scope.covers(day, today.last)
       and extremes.margin(town, extreme, span, day, today.last) is some(margin)
@@ -99,6 +102,7 @@ pub spec fn Contest.is_exceeded(self, town: Town, day: Day, today: Occasion) -> 
 // Whether `day` is more recent than an occasion. A season has only one earliest frost, and the
 // frosts that follow it aren't occasions of their own.
 pub spec fn Contest.is_more_recent(self, day: Day, occasion: Occasion) -> Bool {
+  opaque
   if self is :season(race) and race.edge is :earliest {
     race.season.year_of(day) > race.season.year_of(occasion.last)
   } else {

@@ -35,6 +35,7 @@ pub fn days_where(first: Day, end: Day, is_wanted: pure fn(Day) -> Bool) -> List
   }
 
   claim every day in result { first <= day < end and is_wanted(day) }
+  claim result == range_list(first, end).filter(day => is_wanted(day))
 
   var days = List<Day>()
   for day in first..end {
