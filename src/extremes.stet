@@ -33,10 +33,18 @@ pub fn window(series: Series, extreme: Extreme, span: Span, last: Day) -> Occasi
   spec days = range_list(last - span + 1, last + 1)
   claim result.last == last and result.first <= last
   claim if series.first <= last { result.first == max(last - span + 1, series.first) }
+  claim result.is_partial or result.first == last - span + 1
   claim result.is_partial == any day in days { series.at(day) is none }
   claim (result.score is not none) == (extreme is :wet or not result.is_partial)
   claim if result.score is some(score) {
     score == extreme.sign * days.sum(day => series.at(day) else 0)
+  }
+
+  claim if result.score is some(score) and series.first <= last {
+    score == extreme.sign * range_list(result.first, last + 1).sum(day => series.at(day) else 0)
+  } by {
+    range_list_join(last - span + 1, result.first, last + 1)
+    prove range_list(last - span + 1, result.first).sum(day => series.at(day) else 0) == 0
   }
 
   var total = 0, is_partial = false

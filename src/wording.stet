@@ -53,11 +53,28 @@ fn comparison(finding: Finding) -> Text {
   }
 }
 
-// Only whole years count, so the reach is never overstated. It's none for less than two.
+// It's none for less than two years.
 fn in_years(rival: Occasion, today: Occasion) -> Text? {
-  (then, now) = (date_of(rival.last), date_of(today.last))
-  years = now.year - then.year - if (now.month, now.day) < (then.month, then.day) { 1 } else { 0 }
+  years = whole_years(rival.last, today.last)
   if years < 2 { none } else { "in {number(years)} years" }
+}
+
+fn whole_years(earlier: Day, later: Day) -> Int {
+  // That many anniversaries have come, and no more.
+  claim has_come(date_of(earlier), result, date_of(later))
+  claim not has_come(date_of(earlier), result + 1, date_of(later))
+
+  // The reach is never overstated, as someone who counts the days can see.
+  claim if result >= 0 { later - earlier >= 365 * result }
+
+  (then, now) = (date_of(earlier), date_of(later))
+  now.year - then.year - if (now.month, now.day) < (then.month, then.day) { 1 } else { 0 }
+}
+
+// Whether a date's anniversary, `years` on, is `now` or earlier.
+spec fn has_come(date: time.Date, years: Int, now: time.Date) -> Bool {
+  (date.year + years) * 10_000 + date.month * 100 + date.day
+    <= now.year * 10_000 + now.month * 100 + now.day
 }
 
 fn superlative(finding: Finding) -> Text {
@@ -113,23 +130,59 @@ fn evidence(finding: Finding) -> Text {
 
 // Returns an occasion's figure, such as "61.2 mm" or "12 days". It has to have a score.
 pub fn amount(finding: Finding, occasion: Occasion) -> Text {
+  spec series = finding.series()
+  spec day_count = occasion.last - occasion.first + 1
+  spec total = range_list(occasion.first, occasion.last + 1).sum(day => series.at(day) else 0)
+  spec is_real =
+    finding.contest.is_real(finding.town.value, occasion) and series.first <= occasion.last
+
+  // The figure is what was read on the occasion's own days.
+  claim if is_real {
+    match finding.contest {
+      :streak(_) => result == "{day_count} days"
+      :extreme(:wet, _, _) => result
+        == quantity(total, :rain, finding.town.units)
+          + if occasion.is_partial { " or more" } else { "" }
+      :extreme(..) | :season(_) => result == quantity(
+        if day_count == 1 { total } else { mean(total, day_count) },
+        finding.contest.measure(),
+        finding.town.units,
+      )
+    }
+  }
+
   score = occasion.score else panic("only an occasion with a score is put into words")
   (measure, units) = (finding.contest.measure(), finding.town.units)
+  prove if is_real and finding.contest is :extreme(extreme, span, _) {
+    total == extreme.sign * score and (extreme is :wet or day_count == span)
+  }
+
+  prove if is_real and finding.contest is :season(_) {
+    day_count == 1 and series.at(occasion.last) == total
+  }
+
   match finding.contest {
     :extreme(:wet, _, _) if occasion.is_partial => "{quantity(score, measure, units)} or more"
     :extreme(:wet, _, _) => quantity(score, measure, units)
     :extreme(extreme, 1, _) => quantity(extreme.sign * score, measure, units)
-    :extreme(extreme, span, _) => {
-      mean = Thousandths.units(extreme.sign * score).div_to_places(span, 2, :half_up)
-        else panic("a mean of readings is small")
-      quantity(mean.units, measure, units)
-    }
+    :extreme(extreme, span, _) => quantity(mean(extreme.sign * score, span), measure, units)
     :streak(_) => "{score} days"
     :season(_) => {
       reading = finding.series().at(occasion.last) else panic("a frost or a hot day was observed")
       quantity(reading, measure, units)
     }
   }
+}
+
+// Takes and returns thousandths, and rounds to the nearest hundredth.
+fn mean(total: Int, count: Int) -> Int {
+  claim if count > 0 {
+    result % 10 == 0 and -5 * count <= result * count - total <= 5 * count
+  }
+
+  rounded = Thousandths.units(total).div_to_places(count, 2, :half_up)
+    else panic("a mean of readings is small")
+  rounded.units
 }
 
 pub fn quantity(thousandths: Int, measure: Measure, units: Units) -> Text {
