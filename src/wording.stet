@@ -3,7 +3,7 @@ import time
 import ./conditions { Condition, hot_threshold }
 import ./contests { Contest }
 import ./extremes { Extreme }
-import ./findings { Finding }
+import ./findings { Finding, missing_days }
 import ./history { Day, Measure, Thousandths, Units, date_of }
 import ./standing { Occasion }
 
@@ -13,7 +13,18 @@ const small_numbers: [Str; 10] = [
 
 // Returns a few words for a list, such as "Wettest three days in nine years".
 pub fn headline(finding: Finding) -> Text {
+  spec name = capitalized(superlative(finding))
+  claim if finding.standing is :record { result == "{name} on record" }
   claim if finding.standing is :tied(_) { result.starts_with("Ties the ") }
+  claim if finding.standing is :since(rival) {
+    years = whole_years(rival.last, finding.today.last)
+    result
+      == if years >= 2 {
+        "{name} in {number(years)} years"
+      } else {
+        "{name} since {short_range(rival.first, rival.last)}"
+      }
+  }
 
   title = superlative(finding)
   match finding.standing {
@@ -28,23 +39,61 @@ pub fn headline(finding: Finding) -> Text {
 
 // Returns the whole finding as it would be read on air.
 pub fn sentence(finding: Finding) -> Text {
-  claim if not finding.missing.is_empty() { result.ends_with(" of the days compared.") }
+  spec name = superlative(finding)
+  spec gap_count =
+    missing_days(finding.series(), finding.contest, finding.reach(), finding.today.last).size
+  spec ending = if gap_count == 0 {
+    "."
+  } else {
+    ", although readings are missing for {number(gap_count)} of the days compared."
+  }
 
-  opening = "{capitalized(when(finding.today))}, {finding.town.name} had {evidence(finding)}"
-  statement = "{opening}, {comparison(finding)}"
+  claim if finding.standing is :record {
+    result == "{opening(finding)}, its {name} on record, {extent(finding)}{ending}"
+  }
+
+  // A tie says so, and says when the record was last reached.
+  claim if finding.standing is :tied(rival) {
+    result
+      == "{opening(finding)}, which ties its {name} on record, last reached {when(rival)}, {extent(finding)}{ending}"
+  }
+
+  // The years are counted from the rival, and the figure and dates after "since" are the rival's.
+  claim if finding.standing is :since(rival) {
+    years = whole_years(rival.last, finding.today.last)
+    reach = if years >= 2 { " in {number(years)} years," } else { "" }
+    figure = if finding.contest is :season(_) { "" } else { "the {amount(finding, rival)} of " }
+    result == "{opening(finding)}, its {name}{reach} since {figure}{dates(rival)}{ending}"
+  }
+
+  statement = "{opening(finding)}, {comparison(finding)}"
   if finding.missing.is_empty() { return "{statement}." }
   "{statement}, although readings are missing for {number(finding.missing.size)} of the days compared."
+}
+
+fn opening(finding: Finding) -> Text {
+  // The dates and the figure are today's.
+  claim result.starts_with(
+    "{if finding.today.first == finding.today.last { "On" } else { "From" }} {dates(finding.today)}, {finding.town.name} had "
+  )
+  claim result.contains(amount(finding, finding.today))
+
+  "{capitalized(when(finding.today))}, {finding.town.name} had {evidence(finding)}"
+}
+
+fn extent(finding: Finding) -> Text {
+  start = date_of(finding.series().first)
+  "in readings that go back to {month_name(start)} {start.year}"
 }
 
 fn comparison(finding: Finding) -> Text {
   claim if finding.standing is :tied(_) { result.starts_with("which ties its ") }
 
   title = superlative(finding)
-  start = date_of(finding.series().first)
-  extent = "in readings that go back to {month_name(start)} {start.year}"
   match finding.standing {
-    :record => "its {title} on record, {extent}"
-    :tied(rival) => "which ties its {title} on record, last reached {when(rival)}, {extent}"
+    :record => "its {title} on record, {extent(finding)}"
+    :tied(rival) =>
+      "which ties its {title} on record, last reached {when(rival)}, {extent(finding)}"
     :since(rival) => {
       reach = if in_years(rival, finding.today) is some(years) { " {years}," } else { "" }
       feat = if finding.contest is :season(_) { "" } else { "the {amount(finding, rival)} of " }
@@ -196,7 +245,25 @@ fn when(occasion: Occasion) -> Text {
 
 // Returns "3 to 5 October 2017".
 fn dates(occasion: Occasion) -> Text {
+  spec from = date_of(occasion.first)
+  spec to = date_of(occasion.last)
+  claim occasion.first != occasion.last or result == full_date(to)
+
+  // A listener who takes what's left out from the last date gets the first.
+  claim if occasion.first != occasion.last {
+    result == full_date(from) + " to " + full_date(to)
+      or (from.year == to.year
+        and result == "{from.day} {time.month_names[from.month - 1]} to " + full_date(to))
+      or (from.year == to.year
+        and from.month == to.month
+        and result == "{from.day} to " + full_date(to))
+  }
+
   date_range(occasion.first, occasion.last, " to ", month_name)
+}
+
+spec fn full_date(date: time.Date) -> [u8] {
+  "{date.day} {time.month_names[date.month - 1]} {date.year}"
 }
 
 pub fn long_date(day: Day) -> Text { date_range(day, day, " to ", month_name) }
@@ -221,6 +288,22 @@ fn date_range(first_day: Day, last_day: Day, joiner: Str, month: fn(time.Date) -
 
 fn month_name(date: time.Date) -> Text { time.month_names[date.month - 1] }
 
-fn number(count: Int) -> Text { small_numbers.get(count) else count.with_commas() }
+fn number(count: Int) -> Text {
+  claim result == match count {
+    0 => "zero"
+    1 => "one"
+    2 => "two"
+    3 => "three"
+    4 => "four"
+    5 => "five"
+    6 => "six"
+    7 => "seven"
+    8 => "eight"
+    9 => "nine"
+    else => decimal_with_commas(count)
+  }
+
+  small_numbers.get(count) else count.with_commas()
+}
 
 fn capitalized(words: Str) -> Text { words.first_bytes(1).upper_ascii() + words[1..] }
