@@ -1,22 +1,17 @@
 // Checks every contest against a slow model, on made-up histories that are full of ties and gaps.
 // The model works on dates, and shares no calculation with the program.
-import random
 import time { Date }
 import ./conditions { Condition }
 import ./contests { Contest }
 import ./extremes { Extreme }
 import ./findings
 import ./history { Measure, Town, date_of }
+import ./made_up { Log, Sample, shifted }
 import ./seasons { Race, Season }
-
-// One measure's readings, in whole units, and every date from the first reading to today.
-type Log { readings: Map<Date, Int>, dates: List<Date>, today: Date }
 
 type Entry { first: Date, last: Date, value: Int?, observed_days: Int }
 
 type Verdict { kind: Text, rival: (Date, Date)?, rarity: Int, missing: List<Date> }
-
-fn shifted(date: Date, days: Int) -> Date { date.plus_days(days) else panic("it's a recent date") }
 
 fn is_kind(log: Log, kind: Str, date: Date) -> Bool {
   reading = log.readings.get(date) else return false
@@ -202,61 +197,17 @@ fn actual_verdict(town: Frozen<Town>, contest: Contest, today: Date) -> Verdict?
   }
 }
 
-// The weather is usually mild, with spells of a few other values, and one of those ends the log.
-fn made_up_log(edit rng: random.Rng, measure: Measure, today: Date) -> Log {
-  values = match measure {
-    :high => [20, 10, 11, 30, 31]
-    :low => [5, -1, 0, 15, 16]
-    :rain => [0, 0, 1, 2, 9]
-  }
-
-  dates = shifted(today, -rng.below(5000)).through(today)
-  spell_odds = [2, 30, 400, 4000][rng.below(4)]
-  gap_odds = [4, 100, 10_000][rng.below(3)]
-  last_spell = dates.size - 1 - rng.below(2) * rng.below(6)
-  cool_month = [1, 7, 0][rng.below(3)]  // With 0, chance decides which hemisphere it's in.
-  var readings = Map<Date, Int>(), value = values[0]
-  for at, date in dates {
-    if at == last_spell or (at < last_spell and rng.below(spell_odds) == 0) {
-      value = values[rng.below(5)]
-    } else if at < last_spell and rng.below(3) == 0 {
-      value = values[0]
-    }
-
-    is_cool = measure is not :rain and date.month == cool_month and value == values[0]
-    if at == 0 or rng.below(gap_odds) != 0 {
-      readings[date] = if is_cool { value - 2 } else { value }
-    }
-  }
-
-  // Chance alone seldom repeats a frost on the same date, which is what ties a season's record.
-  echo = today.plus_months(-12 * (1 + rng.below(5))) else panic("it's a recent date")
-  if rng.below(2) == 0 and echo > dates[0] { readings[echo] = value }
-  Log { readings, dates, today }
-}
-
 // Returns the kinds of verdict that were reached, such as "streak tied".
 fn compare_with_model(seed: u64) -> List<Text> {
-  var rng = random.new(seed), town = Town("Ashby", :metric), kinds = List<Text>()
-  leap_day = Date { year: 2024, month: 2, day: 29 }
-  today = if rng.below(4) == 0 {
-    shifted(leap_day, rng.below(3) - 1)
-  } else {
-    shifted(leap_day, rng.below(730))
-  }
-
-  measure = Measure.all[rng.below(3)]
-  log = made_up_log(edit rng, measure, today)
-  for date, reading in log.readings { town.series(measure).put(date.day_number(), reading * 1000) }
-
-  frozen = Frozen.of(town)
+  Sample { measure, log, town } = made_up.sample(seed)
+  var kinds = List<Text>()
   entered =
-    contests.all(frozen.value, today.day_number()).filter(contest => contest.measure() == measure)
+    contests.all(town.value, log.today.day_number()).filter(contest => contest.measure() == measure)
   wanted = expected_contests(log, measure)
   expect entered.size == wanted.size and wanted.all(contest => entered.has(contest))
   for contest in wanted {
     expected = expected_verdict(log, contest)
-    expect actual_verdict(frozen, contest, today) == expected
+    expect actual_verdict(town, contest, log.today) == expected
     family = match contest {
       :extreme(..) => "extreme"
       :streak(_) => "streak"

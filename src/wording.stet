@@ -188,7 +188,8 @@ pub fn amount(finding: Finding, occasion: Occasion) -> Text {
   // The figure is what was read on the occasion's own days.
   claim if is_real {
     match finding.contest {
-      :streak(_) => result == "{day_count} days"
+      :streak(_) => result
+        == decimal_with_commas(day_count) + if day_count == 1 { " day" } else { " days" }
       :extreme(:wet, _, _) => result
         == quantity(total, :rain, finding.town.units)
           + if occasion.is_partial { " or more" } else { "" }
@@ -215,7 +216,7 @@ pub fn amount(finding: Finding, occasion: Occasion) -> Text {
     :extreme(:wet, _, _) => quantity(score, measure, units)
     :extreme(extreme, 1, _) => quantity(extreme.sign * score, measure, units)
     :extreme(extreme, span, _) => quantity(mean(extreme.sign * score, span), measure, units)
-    :streak(_) => "{score} days"
+    :streak(_) => score.with_noun("day", "days")
     :season(_) => {
       reading = finding.series().at(occasion.last) else panic("a frost or a hot day was observed")
       quantity(reading, measure, units)

@@ -73,3 +73,11 @@ test "streaks, means and seasons have their own words" {
     == "On 9 October 2019, Ashby had a low of 0°C, its earliest frost in nine years, since 1 October 2010."
   expect words(:extreme(:warm_day, 1, :date), ["2019-10-09 9"]).0 == "Warmest 9 October on record"
 }
+
+test "a run's figure is one day, or has commas, like any other count" {
+  town = ashby(:rain, "0", "2019-10-09", ["2000-01-02 1"])
+  found = findings.assess(town, :streak(:dry), day("2019-10-09")) else panic("it's a record")
+  first_day = day("2000-01-01")
+  expect amount(found, Occasion { first: first_day, last: first_day, score: 1 }) == "1 day"
+  expect amount(found, found.today) == "7,220 days"
+}

@@ -1,0 +1,153 @@
+// Writes the headline and the sentence again from the log, for each finding on made-up histories.
+// It takes only the contest, the standing and the dates from the finding, and model.tests checks
+// those.
+import time { Date }
+import zone
+import ./contests { Contest }
+import ./findings { Finding, find_all }
+import ./history { date_of }
+import ./made_up { Log }
+import ./standing { Occasion }
+import ./wording
+
+fn formatted(pattern: Str, date: Date) -> Text { zone.format(pattern, date.start_of_day()) }
+
+fn spelled(count: Int) -> Text {
+  words = "zero one two three four five six seven eight nine".words().list()
+  if count < 10 { words[count] } else { count.with_commas() }
+}
+
+fn dates(occasion: Occasion, joiner: Str, month: Str) -> Text {
+  (first, last) = (date_of(occasion.first), date_of(occasion.last))
+  end = formatted("%-d {month} %Y", last)
+  if first == last { return end }
+  pattern = if first.year != last.year {
+    "%-d {month} %Y"
+  } else if first.month != last.month {
+    "%-d {month}"
+  } else {
+    "%-d"
+  }
+
+  formatted(pattern, first) + joiner + end
+}
+
+fn figure(log: Log, contest: Contest, occasion: Occasion) -> Text {
+  days = date_of(occasion.first).through(date_of(occasion.last))
+  readings = days.filter_map(date => log.readings.get(date))
+  match contest {
+    :streak(_) => "{days.size.with_commas()} days"
+    :extreme(:wet, span, _) =>
+      "{readings.sum()} mm{if readings.size < span { " or more" } else { "" }}"
+    else => "{(F64(readings.sum()) / F64(days.size)).to_fixed(2).without_trailing_zeros()}°C"
+  }
+}
+
+// Returns what's claimed, and what the town had, with # for the figure.
+fn phrases(contest: Contest, today: Date) -> (Text, Text) {
+  (month, date) = (formatted("%B", today), formatted("%-d %B", today))
+  match contest {
+    :extreme(extreme, span, scope) => {
+      (adjective, noun, had) = match extreme {
+        :warm_day => ("warmest", "day", "a high of #")
+        :cold_day => ("coldest", "day", "a high of #")
+        :warm_night => ("warmest", "night", "a low of #")
+        :cold_night => ("coldest", "night", "a low of #")
+        :wet => ("wettest", "day", "# of rain")
+      }
+
+      if span > 1 {
+        return (
+          "{adjective} {spelled(span)} days",
+          if extreme is :wet { had } else { "highs averaging #" },
+        )
+      }
+
+      match scope {
+        :all_year => ("{adjective} {noun}", had)
+        :month => ("{adjective} {month} {noun}", had)
+        :date => ("{adjective} {date} {noun}".trim_suffix(" day"), had)
+      }
+    }
+    :streak(:hot) => ("longest hot spell", "# in a row at 30°C or more")
+    :streak(:frost) => ("longest run of frosts", "# in a row with a frost")
+    :streak(:dry) => ("longest dry spell", "# in a row with no measurable rain")
+    :streak(:wet) => ("longest wet spell", "# in a row with rain")
+    :season(race) => {
+      edge = if race.edge is :earliest { "earliest" } else { "latest" }
+      if race.condition is :hot {
+        ("{edge} 30°C day", "a high of #")
+      } else {
+        ("{edge} frost", "a low of #")
+      }
+    }
+  }
+}
+
+// Counts the anniversaries. That of 29 February is on 1 March in other years.
+fn years_since(rival: Occasion, today: Date) -> Int {
+  then = date_of(rival.last)
+  var years = 0
+  for year in then.year + 1..=today.year {
+    anniversary = Date.of(year, then.month, then.day) else Date { year, month: 3, day: 1 }
+    if anniversary <= today { years += 1 }
+  }
+
+  years
+}
+
+fn when(occasion: Occasion, on: Str, from: Str) -> Text {
+  "{if occasion.first == occasion.last { on } else { from }} {dates(occasion, " to ", "%B")}"
+}
+
+fn expected_words(log: Log, found: Finding) -> (Text, Text) {
+  (name, had) = phrases(found.contest, log.today)
+  title = name[..1].upper_ascii() + name[1..]
+  extent = "in readings that go back to {formatted("%B %Y", log.dates[0])}"
+  (headline, claimed) = match found.standing {
+    :record => ("{title} on record", "its {name} on record, {extent}")
+    :tied(rival) => (
+      "Ties the {name} on record",
+      "which ties its {name} on record, last reached {when(rival, "on", "from")}, {extent}",
+    )
+    :since(rival) => {
+      feat = if found.contest is :season(_) {
+        ""
+      } else {
+        "the {figure(log, found.contest, rival)} of "
+      }
+
+      since = "since {feat}{dates(rival, " to ", "%B")}"
+      years = years_since(rival, log.today)
+      if years < 2 {
+        ("{title} since {dates(rival, "–", "%b")}", "its {name} {since}")
+      } else {
+        ("{title} in {spelled(years)} years", "its {name} in {spelled(years)} years, {since}")
+      }
+    }
+  }
+
+  evidence = had.replace("#", figure(log, found.contest, found.today))
+  warning = if found.missing.is_empty() {
+    ""
+  } else {
+    ", although readings are missing for {spelled(found.missing.size)} of the days compared"
+  }
+
+  (headline, "{when(found.today, "On", "From")}, Ashby had {evidence}, {claimed}{warning}.")
+}
+
+test "every finding's words can be written again from the log" {
+  set_time_limit(120s)
+  var kinds = Set<Text>()
+  for seed in 0..300 {
+    made_up.Sample { log, town, .. } = made_up.sample(u64(seed))
+    for found in find_all(town, log.today.day_number()) {
+      expect (wording.headline(found), wording.sentence(found)) == expected_words(log, found)
+      kinds.add(phrases(found.contest, Date { year: 2000, month: 1, day: 1 }).0)
+    }
+  }
+
+  // Every kind of superlative came up.
+  expect kinds.size == 30
+}
