@@ -14,7 +14,7 @@ pub fn shifted(date: Date, days: Int) -> Date {
 }
 
 pub fn sample(seed: u64) -> Sample {
-  var rng = random.new(seed), town = Town("Ashby", :metric)
+  var rng = random.new(seed)
   leap_day = Date { year: 2024, month: 2, day: 29 }
   today = if rng.below(4) == 0 {
     shifted(leap_day, rng.below(3) - 1)
@@ -23,7 +23,11 @@ pub fn sample(seed: u64) -> Sample {
   }
 
   measure = Measure.all[rng.below(3)]
-  log = made_up_log(edit rng, measure, today)
+  sample_of(measure, made_up_log(edit rng, measure, today))
+}
+
+pub fn sample_of(measure: Measure, take log: Log) -> Sample {
+  var town = Town("Ashby", :metric)
   for date, reading in log.readings { town.series(measure).put(date.day_number(), reading * 1000) }
   Sample { measure, log, town: Frozen.of(town) }
 }

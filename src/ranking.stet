@@ -88,7 +88,7 @@ fn beats(finding: Finding, day: Day) -> Bool {
   rival = finding.standing.rival() else return true
 
   // More frosts may have followed a season's first, so nothing is said of the rest of that season.
-  if finding.contest is :season(race) {
+  if finding.contest is :season(race) and race.edge is :earliest {
     return race.season.year_of(day) > race.season.year_of(rival.last)
   }
 

@@ -51,3 +51,8 @@ test "the earliest frost says nothing of the nights after its rival" {
   expect listed(:low, "2019-10-09", frosts + ["2002-10-01 0"])
     == ["earliest since", "all_year since", "date since"]
 }
+
+test "the latest frost says that the rest of its rival's season had none" {
+  frosts = ["2010-05-20 -3", "2015-02-01 -5", "2019-05-01 -1"]
+  expect listed(:low, "2019-05-01", frosts) == ["latest since", "all_year since", "date record"]
+}
