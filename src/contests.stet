@@ -11,6 +11,8 @@ pub type Contest = extreme(Extreme, Span, Scope) | streak(Condition) | season(Ra
 pub type Topic = heat | cold | rain
 
 pub fn all(town: Town, today: Day) -> List<Contest> {
+  claim every contest in result { contest.stays_in_scope() }
+
   var contests = List<Contest>()
   for extreme in Extreme.all {
     for scope in Scope.all { contests.push(:extreme(extreme, 1, scope)) }
@@ -24,6 +26,12 @@ pub fn all(town: Town, today: Day) -> List<Contest> {
   for condition in Condition.all { contests.push(:streak(condition)) }
   for race in seasons.races(town, today) { contests.push(:season(race)) }
   contests
+}
+
+// A run of days is compared with the whole year, or it could take in days that its scope leaves
+// out.
+pub spec fn Contest.stays_in_scope(self) -> Bool {
+  if self is :extreme(_, span, scope) { span == 1 or scope is :all_year } else { true }
 }
 
 pub fn Contest.measure(self) -> Measure {

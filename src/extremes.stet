@@ -104,3 +104,22 @@ pub fn lineup(series: Series, extreme: Extreme, span: Span, scope: Scope, today:
   earlier = days.map(day => window(series, extreme, span, day))
   Lineup { today: current, score, earlier }
 }
+
+pub proof fn same_readings_score_alike(
+  a: Series,
+  b: Series,
+  extreme: Extreme,
+  span: Span,
+  last: Day,
+) {
+  require every day in last - span + 1..last + 1 { a.at(day) == b.at(day) }
+
+  claim window(a, extreme, span, last).score == window(b, extreme, span, last).score
+}
+
+pub proof fn one_day_scores_its_reading(series: Series, extreme: Extreme, day: Day) {
+  require extreme is not :wet
+
+  claim window(series, extreme, 1, day).score
+    == series.at(day).map(reading => extreme.sign * reading)
+}

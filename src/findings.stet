@@ -1,5 +1,6 @@
 // Finds what's true of a town's day. The screen calls a finding a claim.
 import ./contests { Contest }
+import ./extremes
 import ./history { Day, Series, Town, days_where }
 import ./standing { Occasion, Standing, judge, rarity }
 
@@ -40,14 +41,16 @@ pub fn Finding.series(self) -> read Series { @town.value.series(@contest.measure
 
 // Whether all that it says of the days before today would be true, if these were the readings.
 pub spec fn Finding.stands_in(self, town: Town) -> Bool {
-  every day in @series().first..@today.last {
-    match @standing {
-      :record => not @contest.is_reached(town, day, @today)
-      :tied(rival) => not @contest.is_exceeded(town, day, @today)
-        and not (@contest.is_more_recent(day, rival) and @contest.is_reached(town, day, @today))
-      :since(rival) =>
-        not (@contest.is_more_recent(day, rival) and @contest.is_reached(town, day, @today))
-    }
+  every day in @series().first..@today.last { not @is_refuted(town, day) }
+}
+
+pub spec fn Finding.is_refuted(self, town: Town, day: Day) -> Bool {
+  is_reached = @contest.is_reached(town, day, @today)
+  match @standing {
+    :record => is_reached
+    :tied(rival) => @contest.is_exceeded(town, day, @today)
+      or (is_reached and @contest.is_more_recent(day, rival))
+    :since(rival) => is_reached and @contest.is_more_recent(day, rival)
   }
 }
 
@@ -58,6 +61,12 @@ pub spec fn Finding.reach(self) -> Day {
 
 // The days from `first` up to today that bear on the contest and have no reading.
 pub spec fn missing_days(series: Series, contest: Contest, first: Day, today: Day) -> List<Int> {
+  claim every day in first..today {
+    if series.at(day) is none and contest.covers(day, today) { result.has(day) }
+  } by {
+    prove range_list(first, today)[day - first] == day
+  }
+
   range_list(first, today).filter(day => series.at(day) is none and contest.covers(day, today))
 }
 
@@ -74,6 +83,16 @@ pub fn assess(town: Frozen<Town>, contest: Contest, today: Day) -> Finding? {
   lineup = try contest.lineup(town.value, today)
   standing = judge(lineup.earlier, lineup.score)
 
+  prove every day in town.value.series(contest.measure()).first..today {
+    if contest.is_reached(town.value, day, lineup.today) {
+      standing.rival() is some(rival) and not contest.is_more_recent(day, rival)
+    }
+  }
+
+  prove every day in town.value.series(contest.measure()).first..today {
+    if contest.is_exceeded(town.value, day, lineup.today) { standing is :since(_) }
+  }
+
   // The same storm was as wet yesterday, and doesn't tie its own record today.
   if standing.rival() is some(rival) and rival.overlaps(lineup.today) { return none }
   one_in = rarity(lineup.earlier, lineup.score, standing)
@@ -85,4 +104,69 @@ pub fn assess(town: Frozen<Town>, contest: Contest, today: Day) -> Finding? {
   missing = days_where(start, today, day => series.at(day) is none and contest.covers(day, today))
   prove missing == missing_days(series, contest, start, today)
   Finding { town, contest, today: lineup.today, standing, rarity: one_in, missing }
+}
+
+// Whether `filled` differs from the finding's town only on missing days that it doesn't list.
+spec fn Finding.is_filled_in(self, filled: Town) -> Bool {
+  filled.units == @town.units and every day: Int {
+    filled.series(@contest.measure()).at(day) == @series().at(day)
+      or (@series().at(day) is none
+        and @series().first <= day < @today.last
+        and not @missing.has(day))
+  }
+}
+
+// No reading that turns up later can make a finding false, unless it owned up to that day.
+pub proof fn only_listed_gaps_can_refute(finding: Finding, filled: Town) {
+  require finding.contest.stays_in_scope()
+  require finding.is_filled_in(filled)
+
+  claim finding.stands_in(filled)
+
+  prove every day in finding.series().first..finding.today.last {
+    not finding.is_refuted(filled, day)
+  } by {
+    filling_in_leaves_the_day(finding, filled, day)
+  }
+}
+
+proof fn filling_in_leaves_the_day(finding: Finding, filled: Town, day: Day) {
+  require finding.contest.stays_in_scope()
+  require finding.is_filled_in(filled), finding.series().first <= day < finding.today.last
+
+  claim not finding.is_refuted(filled, day)
+
+  (town, today) = (finding.town.value, finding.today.last)
+  (series, other) = (finding.series(), filled.series(finding.contest.measure()))
+  prove not finding.is_refuted(town, day)
+  prove every compared in finding.reach()..today {
+    if finding.contest.covers(compared, today) { other.at(compared) == series.at(compared) }
+  }
+
+  is_compared = if finding.standing is :since(rival) {
+    finding.contest.is_more_recent(day, rival)
+  } else {
+    true
+  }
+
+  if is_compared {
+    prove day >= finding.reach()
+    match finding.contest {
+      :extreme(extreme, span, scope) => if scope.covers(day, today) {
+        extremes.same_readings_score_alike(series, other, extreme, span, today)
+        extremes.same_readings_score_alike(series, other, extreme, span, day)
+      }
+      :streak(condition) => {
+        start = day - (today - finding.today.first) - 1
+        prove every within in start..=day {
+          condition.holds(filled, within) == condition.holds(town, within)
+        }
+      }
+      :season(race) => {
+        prove if race.covers(day, today) {
+          race.condition.holds(filled, day) == race.condition.holds(town, day)
+        }
+      }
+    }
+  }
 }

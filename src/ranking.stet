@@ -1,6 +1,7 @@
 // Drops the findings that stronger ones imply, and puts the rest in order of rarity.
 import parallel
 import ./contests { Contest }
+import ./extremes
 import ./findings { Finding, find_all }
 import ./history { Day, Town }
 
@@ -93,4 +94,41 @@ fn beats(finding: Finding, day: Day) -> Bool {
   }
 
   day > rival.last
+}
+
+// In any history at all in which the strong claim is true, so is the weak one.
+pub proof fn what_is_implied_follows(strong: Finding, weak: Finding, other: Town) {
+  require strong.town == weak.town and strong.today.last == weak.today.last
+  require implies(strong, weak)
+  require if strong.contest is :season(race) { race.condition.holds(other, strong.today.last) }
+
+  claim if strong.stands_in(other) { weak.stands_in(other) }
+
+  prove every day in weak.series().first..weak.today.last {
+    if weak.is_refuted(other, day) {
+      strong.series().first <= day and strong.is_refuted(other, day)
+    }
+  } by {
+    refuting_one_refutes_the_other(strong, weak, other, day)
+  }
+}
+
+proof fn refuting_one_refutes_the_other(strong: Finding, weak: Finding, other: Town, day: Day) {
+  require strong.town == weak.town and strong.today.last == weak.today.last
+  require implies(strong, weak)
+  require if strong.contest is :season(race) { race.condition.holds(other, strong.today.last) }
+  require weak.series().first <= day < weak.today.last, weak.is_refuted(other, day)
+
+  claim strong.series().first <= day and strong.is_refuted(other, day)
+
+  prove covers(weak, day)
+  prove if beats(weak, day) { beats(strong, day) }
+  prove covers(strong, day)
+
+  if strong.contest is :season(_) and weak.contest is :extreme(extreme, _, _) {
+    extremes.one_day_scores_its_reading(other.series(extreme.measure), extreme, day)
+    extremes.one_day_scores_its_reading(other.series(extreme.measure), extreme, weak.today.last)
+  }
+
+  prove strong.contest.is_reached(other, day, strong.today)
 }
