@@ -72,12 +72,17 @@ pub spec fn missing_days(series: Series, contest: Contest, first: Day, today: Da
 
 // Returns a finding for each contest in which the day did well enough to mention.
 pub fn find_all(town: Frozen<Town>, today: Day) -> List<Finding> {
+  claim every found in result { identical(found.town, town) and found.today.last == today }
+  claim every contest in contests.all(town.value, today) {
+    if assess(town, contest, today) is some(found) { result.has(found) }
+  }
+
   contests.all(town.value, today).filter_map(contest => assess(town, contest, today))
 }
 
 pub fn assess(town: Frozen<Town>, contest: Contest, today: Day) -> Finding? {
   claim if result is some(found) {
-    found.town == town and found.contest == contest and found.today.last == today
+    identical(found.town, town) and found.contest == contest and found.today.last == today
   }
 
   lineup = try contest.lineup(town.value, today)

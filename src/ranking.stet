@@ -9,21 +9,81 @@ import ./history { Day, Town }
 pub fn rank(towns: [Frozen<Town>], today: Day) -> List<Finding> {
   claim every at in 1..result.size { result[at - 1].rarity >= result[at].rarity }
 
-  by_town = parallel.map(towns, town => strongest(find_all(town, today)))
+  // It has each town's strongest findings, once each, and nothing else.
+  claim is_permutation(result, towns.flat_map(town => strongest_in(town, today)))
+  claim every listed in result { towns.has(listed.town) and listed.today.last == today }
+
+  // No finding is lost, unless one that's listed for the same town implies it.
+  claim every town in towns {
+    every found in find_all(town, today) {
+      any listed in result {
+        listed.town == town and (listed == found or implies(listed, found))
+      }
+    }
+  } by {
+    prove is_accounted_for(found, strongest_in(town, today))
+    prove every kept in strongest_in(town, today) {
+      any listed in result { identical(listed, kept) }
+    }
+  }
+
+  claim every a in result {
+    every b in result { not identical(a.town, b.town) or a == b or not implies(a, b) }
+  } by {
+    prove not identical(a.town, b.town) or strongest_in(a.town, today).has(b)
+    prove strongest_in(a.town, today).has(a)
+  }
+
+  by_town = parallel.map(towns, town => strongest_in(town, today))
   var ranked = by_town.flat_map(findings => findings)
+  prove identical(ranked, towns.flat_map(town => strongest_in(town, today))) by {
+    flat_map_same(by_town, findings => findings, towns, town => strongest_in(town, today))
+  }
+
   ranked.sort_by(finding => -finding.rarity)
+  prove every town in towns {
+    every kept in strongest_in(town, today) {
+      any listed in ranked { identical(listed, kept) }
+    }
+  }
+
+  prove every town in towns {
+    every kept in strongest_in(town, today) { identical(kept.town, town) }
+  }
+
+  prove every listed in ranked {
+    any town in towns {
+      identical(listed.town, town) and strongest_in(town, today).has(listed)
+    }
+  }
+
+  prove every listed in ranked { strongest_in(listed.town, today).has(listed) }
   ranked
+}
+
+fn strongest_in(town: Frozen<Town>, today: Day) -> List<Finding> {
+  claim every kept in result { identical(kept.town, town) and kept.today.last == today }
+  claim every found in find_all(town, today) { is_accounted_for(found, result) }
+  claim none_implies_another(result)
+
+  strongest(find_all(town, today))
 }
 
 // Takes one town's findings for one day. Of two that imply each other, it keeps the first.
 pub fn strongest(findings: [Finding]) -> List<Finding> {
-  claim every kept in result { findings.has(kept) }
+  claim every kept in result {
+    any finding in findings { identical(finding, kept) }
+  }
+
   claim none_implies_another(result)
   claim every finding in findings { is_accounted_for(finding, result) }
 
   var kept = List<Finding>()
   for at, finding in findings {
-    invariant every other in kept { findings.has(other) }
+    invariant every other in kept {
+      any given in findings { identical(given, other) }
+    }
+
     invariant none_implies_another(kept)
     invariant every done in findings[..at] { is_accounted_for(done, kept) }
 
