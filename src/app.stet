@@ -18,7 +18,7 @@ pub type App {
   // What the list is narrowed to, if anything.
   pub readonly town: Text? = none,
   pub readonly topic: Topic? = none,
-  pub selected: Size = 0,
+  pub readonly selected: Size = 0,
   pub picker: TownPicker? = none,
   // The claim that's open, if one is.
   pub readonly opened: Frozen<Support>? = none,
@@ -26,6 +26,13 @@ pub type App {
   // What to print once the screen has closed.
   pub readonly chosen_sentence: Text? = none,
 }
+  // The list is never left over from another day.
+  claim identical(@ranked, rank(@towns, @day))
+  // The claim that's open is the one that's selected, and so the one that would be printed.
+  claim if @opened is some(support) {
+    narrowed(@ranked, @town, @topic).get(@selected) is some(finding)
+      and support.finding == finding.value
+  }
 
 // The state of the dialog that chooses a town.
 pub data TownPicker { query: Text = "", selected: Size = 0 }
@@ -36,27 +43,47 @@ pub fn App.new(take towns: List<Frozen<Town>>, day: Day, today: Day) -> App {
 }
 
 fn rank(towns: [Frozen<Town>], day: Day) -> List<Frozen<Finding>> {
+  spec findings = ranking.rank(towns, day)
+  claim result.size == findings.size
+    and every at, finding in result { identical(finding.value, findings[at]) }
+
   ranking.rank(towns, day).map(finding => Frozen.of(finding))
 }
 
 // Returns the findings that the narrowing lets through, rarest first.
 pub fn App.listed(self) -> List<Frozen<Finding>> {
-  @ranked.filter(finding => {
-    @shows_town(finding.town.name) and (@topic is none or @topic == finding.contest.topic())
+  claim every at in 1..result.size { result[at - 1].rarity >= result[at].rarity }
+  claim every finding in result { ranking.rank(@towns, @day).has(finding.value) }
+  claim every finding in ranking.rank(@towns, @day) {
+    (any listed in result { listed.value == finding })
+      == ((@town is none or @town == finding.town.name)
+        and (@topic is none or @topic == finding.contest.topic()))
+  }
+
+  narrowed(@ranked, @town, @topic)
+}
+
+fn narrowed(ranked: [Frozen<Finding>], town: Text?, topic: Topic?) -> List<Frozen<Finding>> {
+  ranked.filter(finding => {
+    is_shown(finding.town.name, town) and (topic is none or topic == finding.contest.topic())
   })
 }
 
-fn App.shows_town(self, name: Str) -> Bool {
-  if @town is some(shown) { shown == name } else { true }
+fn is_shown(name: Str, town: Text?) -> Bool {
+  if town is some(shown) { shown == name } else { true }
 }
 
 // Returns none if the list is empty.
 pub fn App.selection(self) -> Frozen<Finding>? { @listed().get(@selected) }
 
-pub fn App.narrow_to_topic(edit self, topic: Topic?) { (@topic, @selected) = (topic, 0) }
+pub fn App.select(edit self, row: Size) { (@selected, @opened) = (row, none) }
+
+pub fn App.narrow_to_topic(edit self, topic: Topic?) {
+  (@topic, @selected, @opened) = (topic, 0, none)
+}
 
 pub fn App.narrow_to_town(edit self, take town: Text?) {
-  (@town, @selected, @picker) = (town, 0, none)
+  (@town, @selected, @opened, @picker) = (town, 0, none, none)
 }
 
 // Returns the picker's rows, in which none stands for all towns.
@@ -71,8 +98,8 @@ pub fn App.town_choices(self, query: Str) -> List<Text?> {
 
 // A morning broadcast needs yesterday's high.
 pub fn App.step_day(edit self, days: Int) {
-  @day = Day.of(@day + days) else return
-  (@ranked, @selected) = (rank(@towns, @day), 0)
+  day = Day.of(@day + days) else return
+  (@day, @ranked, @selected, @opened) = (day, rank(@towns, day), 0, none)
 }
 
 pub fn App.open(edit self) {
@@ -83,6 +110,12 @@ pub fn App.open(edit self) {
 pub fn App.close(edit self) { @opened = none }
 
 pub fn App.choose(edit self) {
+  claim if (old self).selection() is some(finding) {
+    @chosen_sentence == wording.sentence(finding.value)
+  } else {
+    @chosen_sentence is none
+  }
+
   @chosen_sentence = @selection().map(finding => wording.sentence(finding.value))
 }
 
@@ -90,6 +123,6 @@ pub fn App.choose(edit self) {
 // ordinary weather.
 pub fn App.unreported_towns(self) -> List<Text> {
   @towns
-    .filter(town => @shows_town(town.name) and town.value.lacks_reading(@day))
+    .filter(town => is_shown(town.name, @town) and town.value.lacks_reading(@day))
     .map(town => town.name)
 }

@@ -3,7 +3,7 @@
 // those.
 import time { Date }
 import zone
-import ./contests { Contest }
+import ./contests { Contest, Topic }
 import ./findings { Finding, find_all }
 import ./history { date_of }
 import ./made_up { Log }
@@ -137,6 +137,12 @@ fn expected_words(log: Log, found: Finding) -> (Text, Text) {
   (headline, "{when(found.today, "On", "From")}, Ashby had {evidence}, {claimed}{warning}.")
 }
 
+fn topic_named_by(headline: Str) -> Topic {
+  words = headline.lower_ascii()
+  if ["warm", "hot", "°"].any(word => words.contains(word)) { return :heat }
+  if ["cold", "frost"].any(word => words.contains(word)) { :cold } else { :rain }
+}
+
 test "every finding's words can be written again from the log" {
   set_time_limit(120s)
   var kinds = Set<Text>()
@@ -144,6 +150,7 @@ test "every finding's words can be written again from the log" {
     made_up.Sample { log, town, .. } = made_up.sample(u64(seed))
     for found in find_all(town, log.today.day_number()) {
       expect (wording.headline(found), wording.sentence(found)) == expected_words(log, found)
+      expect found.contest.topic() == topic_named_by(wording.headline(found))
       kinds.add(phrases(found.contest, Date { year: 2000, month: 1, day: 1 }).0)
     }
   }

@@ -25,6 +25,8 @@ pub data Support { finding: Finding, rivals: List<Rival>, gaps: List<Gap> }
 // The rivals are today, its closest challengers, the occasion that it names, and the strongest
 // before that.
 pub fn gather(finding: Finding) -> Support {
+  claim result.finding == finding
+
   lineup = finding.contest.lineup(finding.town.value, finding.today.last)
     else panic("a finding comes from a lineup")
   named = finding.standing.rival()

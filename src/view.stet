@@ -120,13 +120,14 @@ fn claim_list(edit app: App) {
       ui.text("\nNothing stands out on this day.", align: :center)
       ui.spacer()
     } else {
-      app.selected = ui.table_list(
+      selected = ui.table_list(
         "claims",
         claim_columns,
         listed.size,
         app.selected,
         (row, column) => { claim_cell(listed[row].value, column) },
       )
+      app.select(selected)
     }
 
     unreported = app.unreported_towns()
