@@ -8,6 +8,7 @@ import ./findings
 import ./history { Measure, Town, date_of }
 import ./made_up { Log, Sample, shifted }
 import ./seasons { Race, Season }
+import ./support { Outcome }
 
 type Entry { first: Date, last: Date, value: Int?, observed_days: Int }
 
@@ -225,4 +226,90 @@ test "every contest agrees with the model, on histories that reach every kind of
   var kinds = Set<Text>()
   for seed in 0..600 { kinds.extend(compare_with_model(u64(seed))) }
   expect kinds.size == 12
+}
+
+// Whether a reading that's missing, or is from before the first, could have lifted the entry.
+fn could_be_higher(log: Log, contest: Contest, entry: Entry) -> Bool {
+  match contest {
+    :extreme(..) => entry.observed_days == 0
+    :streak(_) => false
+    :season(race) => shifted(entry.last, -366).through(shifted(entry.last, 366)).any(date => {
+      season_position(race, date).0 == season_position(race, entry.last).0
+        and matters(log, contest, date)
+        and not log.readings.has(date)
+    })
+  }
+}
+
+fn expected_outcome(log: Log, contest: Contest, entry: Entry, now: Entry) -> Outcome {
+  if entry == now { return :claimed }
+  if value_of(entry) > value_of(now) { return :exceeded }
+  if value_of(entry) == value_of(now) { return :equaled }
+  if could_be_higher(log, contest, entry) { :incomplete } else { :fell_short }
+}
+
+fn value_of(entry: Entry) -> Int {
+  entry.value else panic("only an entry with a value is shown")
+}
+
+// Returns today, the named rival and up to five on each side of it, newest first.
+fn expected_rivals(all: [Entry], named_last: Date?) -> List<Entry> {
+  var shown = all.filter(entry => entry.last == named_last)
+  shown.push(all[all.size - 1])
+  strongest_first = all
+    .filter(entry => entry.value is not none and entry.first <= entry.last)
+    .sorted_by(entry => (value_of(entry), entry.last))
+    .reversed()
+  for is_recent in [true, false] {
+    var room = 5
+    for entry in strongest_first {
+      if room == 0 { break }
+      if is_recent != (if named_last is some(date) { entry.last > date } else { true }) { continue }
+      if shown.any(other => other.first <= entry.last and entry.first <= other.last) { continue }
+      shown.push(entry)
+      room -= 1
+    }
+  }
+
+  shown.sorted_by(entry => entry.last).reversed()
+}
+
+test "an open claim has the model's rivals and results, and its gaps are its missing days" {
+  set_time_limit(120s)
+  var outcomes = Set<Text>()
+  for seed in 0..300 {
+    Sample { log, town, .. } = made_up.sample(u64(seed))
+    for found in findings.find_all(town, log.today.day_number()) {
+      opened = support.gather(found)
+      all = entries(log, found.contest) else panic("today takes part")
+      named_last = found.standing.rival().map(rival => date_of(rival.last))
+      expect opened.rivals.map(
+        rival => (
+          date_of(rival.occasion.first),
+          date_of(rival.occasion.last),
+          rival.outcome,
+          rival.is_named,
+        )
+      )
+        == expected_rivals(all, named_last).map(
+          entry => (
+            entry.first,
+            entry.last,
+            expected_outcome(log, found.contest, entry, all[all.size - 1]),
+            entry.last == named_last,
+          )
+        )
+
+      gaps = opened.gaps.reversed()
+      expect gaps.flat_map(gap => date_of(gap.first).through(date_of(gap.last)))
+        == found.missing.map(day => date_of(day))
+      expect every at in 1..gaps.size { gaps[at].first > gaps[at - 1].last + 1 }
+      outcomes.extend(
+        opened.rivals.map(rival => "{found.contest is :season(_)} {rival.outcome.name}")
+      )
+    }
+  }
+
+  // Each of the five results came up, for a season and for another contest.
+  expect outcomes.size == 10
 }

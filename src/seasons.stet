@@ -134,13 +134,15 @@ fn Race.entry(self, town: Town, year: Int, today: Day) -> Occasion {
   claim @is_entry_for(town, year, result)
 
   (start, end) = (@season.start(year), @season.start(year + 1))
+  series = town.series(@condition.measure)
 
   // Beating a season shows nothing if none of the days that matter was observed.
-  observed = days_where(start, end, day => town.series(@condition.measure).at(day) is not none)
+  observed = days_where(start, end, day => series.at(day) is not none)
   weight = u16(if observed.any(day => @covers(day, today)) { observed.size } else { 0 })
+  is_partial = any day in start..end { series.at(day) is none and @covers(day, today) }
   best = observed.filter(day => @condition.holds(town, day)).max_by(day => @score(day))
-    else return Occasion { first: start, last: end - 1, score: none, weight }
-  Occasion { first: best, last: best, score: @score(best), weight }
+    else return Occasion { first: start, last: end - 1, score: none, is_partial, weight }
+  Occasion { first: best, last: best, score: @score(best), is_partial, weight }
 }
 
 // Returns none unless today is the season's first frost and is in its first half, or is a frost in

@@ -1,6 +1,7 @@
 import ./contests { Contest }
 import ./fixtures { ashby, day }
 import ./history { date_of }
+import ./seasons { Race }
 
 fn support_for(contest: Contest, changes: [Str]) -> Support {
   town = ashby(:rain, "1", "2010-01-09", changes)
@@ -44,5 +45,19 @@ test "missing days in a row are one gap" {
   expect support_for(:extreme(:wet, 1, :all_year), changes).gaps == [
     Gap { first: day("2003-02-12"), last: day("2003-02-12") },
     Gap { first: day("2003-01-01"), last: day("2003-02-10") },
+  ]
+}
+
+test "a season isn't said to fall short if a gap could hide an earlier frost" {
+  frosts = ["2000-01-05 0", "2003-10-20 0", "2005-10-20 0", "2007-10-20 0", "2009-10-04 0"]
+  town = ashby(:low, "10", "2009-10-04", frosts + ["2003-10-04", "2005-10-05"])
+  earliest: Contest = :season(Race { condition: :frost, edge: :earliest, season: :from_july })
+  found = findings.assess(town, earliest, day("2009-10-04")) else panic("it's a record")
+  expect rows(gather(found)) == [
+    "2009-10-04 claimed",
+    "2007-10-20 fell_short",
+    "2005-10-20 fell_short",
+    "2003-10-20 incomplete",
+    "2000-01-05 incomplete",  // The readings begin halfway through this season.
   ]
 }
