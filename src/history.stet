@@ -23,6 +23,8 @@ pub table Units | degrees: Str | depth: Str {
 
 // One measure's readings at one station, from its first observed day to its last.
 pub type Series { pub readonly first: Day = 0, readings: Deque<Reading?> = Deque() }
+  // "Readings that go back to" names a day that was observed.
+  claim @readings.is_empty() or @readings[0] is not none
 
 pub data Town { name: Text, units: Units, highs: Series, lows: Series, rain: Series }
 
@@ -54,14 +56,41 @@ pub fn Series.at(self, day: Int) -> Reading? {
 
 // Days may come in any order.
 pub fn Series.put(edit self, day: Day, reading: Reading) {
+  // No other day gains, loses or changes its reading.
+  claim every other: Int {
+    @at(other) == if other == day { reading } else { (old self).at(other) }
+  }
+
   if @readings.is_empty() { @first = day }
   while day < @first {
+    invariant every other: Int {
+      reading_at(@first, @readings.items(), other) == (old self).at(other)
+    }
+
+    invariant @readings.is_empty() or @readings[0] is not none or day <= @first
+    invariant day >= @first or not @readings.is_empty()
+
     @readings.push_front(none)
     @first -= 1
   }
 
-  while day >= @first + @readings.size { @readings.push_back(none) }
+  while day >= @first + @readings.size {
+    invariant every other: Int {
+      reading_at(@first, @readings.items(), other) == (old self).at(other)
+    }
+
+    invariant day == @first
+      or (day > @first and not @readings.is_empty() and @readings[0] is not none)
+
+    @readings.push_back(none)
+  }
+
   @readings[day - @first] = reading
+}
+
+// This is `at`, for a series that's partway through a change.
+spec fn reading_at(first: Int, readings: [Reading?], day: Int) -> Reading? {
+  if first <= day < first + readings.size { readings[day - first] } else { none }
 }
 
 // Returns the last observed day that isn't after `limit`.

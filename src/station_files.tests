@@ -68,3 +68,42 @@ test "a damaged file is read or refused, and never crashes" (position: u16, new_
   if new_byte is some(byte) { input[index] = byte } else { input.truncate(index) }
   _ = tasks.isolated(limits: tasks.Limits { cpu: :total(5s) }, () => refusal(input.utf8_lossy()))
 }
+
+// With so few towns, days and values, rows often repeat or contradict each other.
+type Few = Int where 0 <= it <= 2
+data Row { town: Few, day: Few, measure: Measure, tenths: Few?, is_in_second_file: Bool }
+
+test "each reading goes to its own town, day and measure, unless two disagree" (rows: List<Row>) {
+  names = ["Ashby", "Orsk", "Tarn"]
+  var first = "town,date,high,low,rain\n", second = "rain,low,high,date,town\n"
+  var model = Map<(Text, Int, Measure), Int>(), has_conflict = false
+  for row in rows {
+    var cells: List<Text> = [names[row.town], "1970-01-0{1 + 2 * row.day}", "", "", ""]
+    if row.tenths is some(tenths) {
+      cells[2 + Int(row.measure)] = "0.{tenths}"
+      earlier = model.put((names[row.town], 2 * row.day, row.measure), 100 * tenths)
+      if earlier is some(reading) and reading != 100 * tenths { has_conflict = true }
+    }
+
+    if row.is_in_second_file {
+      second.add("{cells.reversed().join(",")}\n")
+    } else {
+      first.add("{cells.join(",")}\n")
+    }
+  }
+
+  if has_conflict {
+    expect load([first, second]) fails BadLine { .. }
+    return
+  }
+
+  towns = load([first, second])
+  expect towns.size == Set.of(rows.map(row => row.town)).size
+  for town in towns {
+    for measure in Measure.all {
+      for day in -1..=5 {
+        expect town.series(measure).at(day) == model.get((town.name, day, measure))
+      }
+    }
+  }
+}

@@ -81,3 +81,17 @@ test "a run's figure is one day, or has commas, like any other count" {
   expect amount(found, Occasion { first: first_day, last: first_day, score: 1 }) == "1 day"
   expect amount(found, found.today) == "7,220 days"
 }
+
+test "a town in US units has its figures in °F and inches" {
+  var town = history.Town("Reno", :us)
+  today = day("2019-04-09")
+  for each_day in day("2000-01-01")..=today {
+    town.highs.put(each_day, if each_day == today { 90_500 } else { 89_000 })
+    town.rain.put(each_day, if each_day == today { 1250 } else { 0 })
+  }
+
+  sentences = findings.find_all(Frozen.of(town), today).map(found => sentence(found))
+  extent = "on record, in readings that go back to January 2000."
+  expect sentences.has("On 9 April 2019, Reno had a high of 90.5°F, its earliest 90°F day {extent}")
+  expect sentences.has("On 9 April 2019, Reno had 1.25 in of rain, its wettest day {extent}")
+}
