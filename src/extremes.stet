@@ -49,6 +49,9 @@ pub fn window(series: Series, extreme: Extreme, span: Span, last: Day) -> Occasi
 
   var total = 0, is_partial = false
   for day in last - span + 1..last + 1 {
+    // The claims speak of `days`, and this loop goes through the same ones.
+    prove days[day - (last - span + 1)] == day
+
     if series.at(day) is some(reading) { total += reading } else { is_partial = true }
   }
 

@@ -63,13 +63,6 @@ pub fn Series.put(edit self, day: Day, reading: Reading) {
 
   if @readings.is_empty() { @first = day }
   while day < @first {
-    invariant every other: Int {
-      reading_at(@first, @readings.items(), other) == (old self).at(other)
-    }
-
-    invariant @readings.is_empty() or @readings[0] is not none or day <= @first
-    invariant day >= @first or not @readings.is_empty()
-
     @readings.push_front(none)
     @first -= 1
   }

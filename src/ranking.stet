@@ -20,11 +20,6 @@ pub fn rank(towns: [Frozen<Town>], today: Day) -> List<Finding> {
         listed.town == town and (listed == found or implies(listed, found))
       }
     }
-  } by {
-    prove is_accounted_for(found, strongest_in(town, today))
-    prove every kept in strongest_in(town, today) {
-      any listed in result { identical(listed, kept) }
-    }
   }
 
   claim every a in result {
@@ -47,17 +42,12 @@ pub fn rank(towns: [Frozen<Town>], today: Day) -> List<Finding> {
     }
   }
 
-  prove every town in towns {
-    every kept in strongest_in(town, today) { identical(kept.town, town) }
-  }
-
   prove every listed in ranked {
     any town in towns {
       identical(listed.town, town) and strongest_in(town, today).has(listed)
     }
   }
 
-  prove every listed in ranked { strongest_in(listed.town, today).has(listed) }
   ranked
 }
 
@@ -181,7 +171,6 @@ proof fn refuting_one_refutes_the_other(strong: Finding, weak: Finding, other: T
 
   claim strong.series().first <= day and strong.is_refuted(other, day)
 
-  prove covers(weak, day)
   prove if beats(weak, day) { beats(strong, day) }
   prove covers(strong, day)
 

@@ -121,9 +121,6 @@ fn gaps(missing: [Day]) -> List<Gap> {
   var found = List<Gap>()
   for at, day in reverse missing {
     invariant found.sum(gap => gap.last - gap.first + 1) == missing.size - at
-    invariant every done in at..missing.size {
-      any gap in found { gap.first <= missing[done] <= gap.last }
-    }
 
     invariant every gap in found {
       gap.first <= gap.last and every within in gap.first..=gap.last { missing.has(within) }

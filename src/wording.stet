@@ -207,10 +207,6 @@ pub fn amount(finding: Finding, occasion: Occasion) -> Text {
     total == extreme.sign * score and (extreme is :wet or day_count == span)
   }
 
-  prove if is_real and finding.contest is :season(_) {
-    day_count == 1 and series.at(occasion.last) == total
-  }
-
   match finding.contest {
     :extreme(:wet, _, _) if occasion.is_partial => "{quantity(score, measure, units)} or more"
     :extreme(:wet, _, _) => quantity(score, measure, units)
