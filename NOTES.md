@@ -23,15 +23,17 @@ The spec is a brief, so these were decided without the owner.
 - A past run with a gap is still a rival if the rain that was observed is enough. A run of temperatures with a gap isn't compared.
 - Runs of warm or cold days are compared by their highs.
 - A frost is a low of 0°C or 32°F or less. A hot day reaches 30°C or 90°F. A wet day has any measurable rain. A streak is at least three days long.
-- The frost season starts on 1 July, and the hot season on 1 January. They swap for a town whose Julys are colder than its Januaries.
+- The frost season starts on 1 July, and the hot season on 1 January. They swap for a town whose Julys are colder than its Januaries, going by its lows for frosts and its highs for hot days. They don't swap if either month was never observed.
 - "Earliest" is claimed only in a season's first half, and "latest" only in its second. Either has to beat a season that was observed, and the same calendar date is a tie.
 - "In nine years" is rounded down. Under two years, the claim gives only the date.
 
 **Gaps and implied claims**
 - A record, or a tied one, reaches back to the town's first reading of that measure. Days before that aren't gaps.
 - A gap counts only if the claim compares that day. A missing July day is no gap in the warmest January day.
-- One claim implies another if it says that today beat every day that the other does, by the same measure. A record or a tie is dropped only for another record or tie. The wettest three days don't imply the wettest day.
+- One claim implies another if it says that today beat every day that the other does, by the same measure. A record is dropped only for another record, and a tie only for another tie. The wettest three days don't imply the wettest day.
+- A season's claim can imply one about the coldest night or the warmest day, but is never dropped itself. The latest frost says that none followed its rival that season, and the earliest says nothing of the rest of its rival's season.
 - An open claim shows the rival that it names, the five closest since then and the five strongest before, leaving out any that overlap.
+- A rival that didn't reach today "has a gap", and isn't said to fall short, if it's a run of rain or a season that an unobserved day could have lifted. Here, days before the first reading count as unobserved.
 
 **Files**
 - A reading has at most three decimal places, and lies within -95 to 65°C, -140 to 150°F, 0 to 2,000 mm or 0 to 80 inches. That refuses a code for "missing" such as -9999, but one inside the range, such as -99°F, is taken for weather.

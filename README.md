@@ -44,11 +44,39 @@ Each file is a CSV, with its rows in any order.
 A rarity of "1 in 3,000" means that the claim stands above about 3,000 observed days. [NOTES.md](NOTES.md) has the finer rules.
 
 ## What's proved
-- **A tie is never a new record, and "since" names the most recent occasion that equaled or exceeded today.** For days, runs of days and streaks, that's proved from the loaded readings. For seasons it's proved from each season's first or last frost or hot day, and finding those is only tested.
-- **A claim counts every missing day that it reaches across,** and if there are any, its sentence ends with the warning.
-- **A missing day never extends a streak,** whether it's today's or its rival.
-- **Of a town's claims, none that's kept implies another, and each that's dropped is implied by one that's kept.** What counts as implying is only tested.
-- **The ranking is in order of rarity.**
+The proofs start from the loaded readings, and end at the text of the sentence. They're about calls that return, so they don't rule out a crash.
+
+**Every claim,** whether it's about a day, a run of days, a streak or a season:
+- A tie is never a new record, and a tied record was never exceeded. "Since" names the most recent occasion that equaled or exceeded today. For an earliest or latest frost or hot day, that's the first or last of its season.
+- It counts each missing day that it reaches across, once, and no other. No reading for any other gap could make it false.
+- A missing day never extends a streak, whether it's today's or its rival.
+
+These take as given which reading each contest uses and whether high or low wins, the thresholds, which days share today's month or date, and the month in which a town's season starts. Those are only tested.
+
+**The sentence:**
+- It says "ties" for a tie, as the headline does. It gives the count of missing days whenever there are any.
+- It opens with today's dates and figure, and the dates and figure after "since" are the rival's.
+- A figure comes from the readings on those dates, and a mean is right to the nearest hundredth.
+- "In nine years" counts whole years since the rival ended, here and in the headline, so it's never overstated.
+
+The superlative's name, the words around a figure, the digits and unit of a temperature or a rainfall, the month that the readings go back to, and the short dates on the screen are only tested.
+
+**The list:**
+- It has just the strongest of the claims that were found for the day on the screen, narrowed to the town and the topic, rarest first. That every claim which qualifies is found, its topic and its rarity are only tested.
+- A claim is dropped only for a listed one about the same town that implies it. It then really follows: it's true in any history in which that one is, given the same frost or hot day today.
+- No listed claim implies another, by the program's own test of implying. That this test misses no case is only tested.
+- The sentence that's chosen is the selected claim's, and a claim that's open is the selected one. The keys, the drawing and the printing are only tested.
+
+**An open claim:**
+- Each rival really happened, and it's said to have exceeded or equaled today just when it did. The rival that the sentence names is shown and marked. Which others are shown, and whether a season "fell short" or "has a gap", are only tested.
+- Its gaps are the claim's missing days, and add up to the count in the sentence.
+
+Storing a reading is proved to change no other day's. Reading the files is only tested.
 
 ## What's only tested
-A slow model checks, on histories full of ties and gaps, that every claim that qualifies is found, which days it's compared with, and its rarity. Examples check reading the files, the thresholds, the rest of the wording, the table of rivals, the narrowing and the keys.
+These run on made-up histories in °C and mm, from both hemispheres, that are full of ties and gaps:
+- A slow model lists the contests and chooses the seasons for itself. It checks each claim's rival, gaps and rarity, and the rows that it opens into (src/model.tests).
+- Each headline and sentence is written again from the readings (src/read_aloud.tests).
+- Corrections to each past reading are tried, to see that a claim is dropped just when it follows from another (src/implying.tests).
+
+Drawn rows check that files are joined without losing or moving a reading, and drawn keys that `p` chooses the sentence on the screen. Examples check the refusals, the thresholds, US units and the screens. One script runs the built program on 24 towns of 150 years. Nothing has been run on a real station's file.

@@ -237,6 +237,8 @@ pub fn quantity(thousandths: Int, measure: Measure, units: Units) -> Text {
 }
 
 fn when(occasion: Occasion) -> Text {
+  claim result.ends_with(dates(occasion))
+
   if occasion.first == occasion.last { "on {dates(occasion)}" } else { "from {dates(occasion)}" }
 }
 
