@@ -78,3 +78,10 @@ test "a town is southern if its Julys are colder at all, and not if they're the 
   expect outcome("2009-04-20", ["2003-01-01 10.001", "2009-04-20 0"]).starts_with("earliest frost")
   expect outcome("2009-04-20", ["2009-04-20 0"]).starts_with("latest frost")
 }
+
+test "a southern station that's closed in January doesn't call a midwinter frost its latest" {
+  winters = List.filled_by(9, year => "200{year}-07-01..200{year}-08-31 -2")
+  closures = List.filled_by(10, year => "200{year}-01-01..200{year}-03-31")
+  changes = winters + closures + ["2009-06-30 -2"]
+  expect outcome("2009-06-30", changes.map(change => change[..])) == ""
+}
