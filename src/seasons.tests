@@ -85,3 +85,27 @@ test "a southern station that's closed in January doesn't call a midwinter frost
   changes = winters + closures + ["2009-06-30 -2"]
   expect outcome("2009-06-30", changes.map(change => change[..])) == ""
 }
+
+test "whichever months a station is open, no season splits its winter or its summer" (
+  is_south: Bool,
+  is_open: [Bool; 12],
+) {
+  var town = Town("Ashby", :metric)
+  today = day("2003-01-01")
+  for each_day in day("2000-01-01")..today {
+    month = date_of(each_day).month
+    if not is_open[month - 1] { continue }
+    months_from_july = (month - 7).abs()
+    low = 3000 * (if is_south { months_from_july } else { 6 - months_from_july }) - 5000
+    town.lows.put(each_day, low)
+    town.highs.put(each_day, low + 20_000)
+  }
+
+  (midwinter, midsummer) = if is_south { (7, 1) } else { (1, 7) }
+  entered = races(town, today)
+  for race in entered {
+    expect race.season.first_month == if race.condition is :frost { midsummer } else { midwinter }
+  }
+
+  if is_open[midwinter - 1] and is_open[midsummer - 1] { expect entered.size == 4 }
+}
