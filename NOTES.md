@@ -23,7 +23,7 @@ The spec is a brief, so these were decided without the owner.
 - A past run with a gap is still a rival if the rain that was observed is enough. A run of temperatures with a gap isn't compared.
 - Runs of warm or cold days are compared by their highs.
 - A frost is a low of 0°C or 32°F or less. A hot day reaches 30°C or 90°F. A wet day has any measurable rain. A streak is at least three days long.
-- The frost season starts on 1 July, and the hot season on 1 January. They swap for a town whose Julys are colder than its Januaries, going by its lows for frosts and its highs for hot days. They don't swap if either month was never observed.
+- The frost season starts on 1 July, and the hot season on 1 January. They swap for a town whose Julys are colder than its Januaries, going by its lows for frosts and its highs for hot days. If either month was never observed, the town gets no such earliest or latest claim.
 - "Earliest" is claimed only in a season's first half, and "latest" only in its second. Either has to beat a season that was observed, and the same calendar date is a tie.
 - "In nine years" is rounded down. Under two years, the claim gives only the date.
 

@@ -138,6 +138,11 @@ fn expected_contests(log: Log, measure: Measure) -> List<Contest> {
   }
 
   condition: Condition = if measure is :high { :hot } else { :frost }
+  observed = log.dates.filter(date => date < log.today and log.readings.has(date))
+  if not [1, 7].all(month => observed.any(date => date.month == month)) {
+    return listed + [:streak(condition)]
+  }
+
   season: Season = if (condition is :hot) == has_colder_julys(log) {
     :from_july
   } else {

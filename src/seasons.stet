@@ -15,23 +15,23 @@ pub table Season | first_month: Int {
 
 pub data Race { condition: Condition, edge: Edge, season: Season }
 
-// Returns the four races that a town's day can be entered in.
+// Returns the races that a town's day can be entered in.
 pub fn races(town: Town, today: Day) -> List<Race> {
-  frosts: Season = if is_southern(town.lows, today) { :from_january } else { :from_july }
-  heat: Season = if is_southern(town.highs, today) { :from_july } else { :from_january }
-  Edge.all.flat_map(edge => [
-    Race { condition: :frost, edge, season: frosts },
-    Race { condition: :hot, edge, season: heat },
-  ])
+  Edge.all.flat_map(edge => [Condition.frost, Condition.hot].filter_map(condition => {
+    is_south = try is_southern(town.series(condition.measure), today)
+    season: Season = if is_south == (condition is :frost) { :from_january } else { :from_july }
+    Race { condition, edge, season }
+  }))
 }
 
 // The files don't say where a station is, but its Julys are colder than its Januaries if it's south
-// of the equator.
-fn is_southern(temperatures: Series, today: Day) -> Bool {
+// of the equator. Returns none if either month was never observed.
+fn is_southern(temperatures: Series, today: Day) -> Bool? {
   (july_total, july_days) = monthly_total(temperatures, 7, today)
   (january_total, january_days) = monthly_total(temperatures, 1, today)
+  if july_days == 0 or january_days == 0 { return none }
 
-  // This compares the means without rounding them. It's false if either month was never observed.
+  // This compares the means without rounding them.
   july_total * january_days < january_total * july_days
 }
 
