@@ -107,3 +107,8 @@ test "each reading goes to its own town, day and measure, unless two disagree" (
     }
   }
 }
+
+test "-99°F and 999.9 mm aren't taken for weather" {
+  expect load(["date,low\n2027-01-07,-99\n"], :us) fails BadLine { line: 2, .. }
+  expect load(["date,rain\n2015-01-07,999.9\n"]) fails BadLine { line: 2, .. }
+}
