@@ -112,3 +112,28 @@ test "-99°F and 999.9 mm aren't taken for weather" {
   expect load(["date,low\n2027-01-07,-99\n"], :us) fails BadLine { line: 2, .. }
   expect load(["date,rain\n2015-01-07,999.9\n"]) fails BadLine { line: 2, .. }
 }
+
+fn is_accepted(cell: Str, measure: Measure, units: Units) -> Bool {
+  _ = load(["date,{measure.label}\n2026-01-01,{cell}\n"], units) catch _ { return false }
+  true
+}
+
+test "a row of nines is a reading only if ordinary weather could give it" {
+  (measure, units) = (each(Measure.all), each(Units.all))
+  whole = each(9, 99, 999, 9999) * each(1, -1)
+  is_ordinary = match (measure, units) {
+    (:rain, :metric) => whole is 9 | 99
+    (:rain, :us) => whole == 9
+    (_, :metric) => whole is -9 | 9
+    (_, :us) => whole is -9 | 9 | 99
+  }
+
+  for fraction in ["", ".0", ".9", ".90", ".99", ".999"] {
+    expect is_accepted("{whole}{fraction}", measure, units) == is_ordinary
+  }
+}
+
+test "extreme weather beside a code is still a reading" {
+  for cell in ["-98.9", "-99.1", "-100"] { expect is_accepted(cell, :low, :us) }
+  for cell in ["998.9", "999.1", "1000"] { expect is_accepted(cell, :rain, :metric) }
+}
