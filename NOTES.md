@@ -36,6 +36,6 @@ The spec is a brief, so these were decided without the owner.
 - A rival that didn't reach today "has a gap", and isn't said to fall short, if it's a run of rain or a season that an unobserved day could have lifted. Here, days before the first reading count as unobserved.
 
 **Files**
-- A reading has at most three decimal places, and lies within -95 to 65°C, -140 to 150°F, 0 to 2,000 mm or 0 to 80 inches. That refuses a code for "missing" such as -9999, but one inside the range, such as -99°F, is taken for weather.
+- A reading has at most three decimal places, and lies within -95 to 65°C, -140 to 150°F, 0 to 2,000 mm or 0 to 80 inches. That refuses a code for "missing" such as -9999. The codes -99°F and 999 mm are refused too, with or without more nines after the point.
 - Two different readings for one town, day and measure stop the program. Town names are matched whatever their case.
 - The list names the towns that lack one of the day's readings, and the title says when the day isn't today.

@@ -10,6 +10,11 @@ pub data BadLine { line: Int, reason: Text }
 // The towns read so far, by `unicode.name_key`.
 pub type Archive { units: Units, towns: Map<Text, Town> }
 
+// The weather could reach -99°F or 999 mm, but these are far likelier to mean "missing".
+const codes_within_range: List<Int> = [
+  -99_000, -99_900, -99_990, -99_999, 999_000, 999_900, 999_990, 999_999,
+]
+
 // Where each kind of cell is in a row.
 type Columns { date: Int, town: Int?, measures: List<(Measure, Int)> }
 
@@ -104,6 +109,11 @@ fn parse_reading(cell: Str, measure: Measure, units: Units, line: Int) -> Readin
     unit = if measure is :rain { units.depth } else { units.degrees }
     reason = "the {measure.label} {cell} isn't between {least} and {most} {unit}. "
       + "Leave a missing reading blank, and check --units"
+    fail BadLine { line, reason }
+  }
+
+  if codes_within_range.has(number.units) {
+    reason = "the {measure.label} {cell} looks like a code. Leave a missing reading blank"
     fail BadLine { line, reason }
   }
 
