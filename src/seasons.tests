@@ -109,3 +109,9 @@ test "whichever months a station is open, no season splits its winter or its sum
 
   if is_open[midwinter - 1] and is_open[midsummer - 1] { expect entered.size == 4 }
 }
+
+test "a tie has to beat a season too" {
+  expect outcome("2001-10-04", ["2000-10-04 0", "2001-10-04 0"]) == ""
+  expect outcome("2002-10-04", ["2000-10-04 0", "2002-10-04 0"])
+    == "earliest frost, tied 2000-10-04, 0 missing"
+}
