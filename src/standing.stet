@@ -71,6 +71,11 @@ pub fn judge(earlier: [Occasion], score: Int) -> Standing {
 
 // Returns N, where about one day in N brings a result this strong. Missing days add nothing to it.
 pub fn rarity(earlier: [Occasion], score: Int, standing: Standing) -> Int {
+  // It never counts more days than today and those that today beat.
+  claim if standing == judge(earlier, score) {
+    result <= 1 + earlier.sum(past => if past.reaches(score) { 0 } else { Int(past.weight) })
+  }
+
   all_days = 1 + earlier.sum(past => Int(past.weight))
   rival = standing.rival() else return all_days
   days_beaten = earlier.sum(past => if past.last > rival.last { Int(past.weight) } else { 0 })
