@@ -17,7 +17,7 @@ The spec is a brief, so these were decided without the owner.
 
 ## Other rules
 **Comparing**
-- A claim is listed only if its rarity is at least 1 in 10. A tied record's rarity is shared among the days that hold it, unless the wait since the last of them is longer.
+- A claim is listed only if its rarity is at least 1 in 10. A tied record's rarity is shared among the days that hold it, unless the wait since the last of them is longer. It never counts more days than it beat.
 - Days after the one that's being reported on are ignored.
 - A claim about several days needs a reading for each of its own. Its rivals include runs that overlap it, so a storm isn't claimed again as it passes.
 - A past run with a gap is still a rival if the rain that was observed is enough. A run of temperatures with a gap isn't compared.

@@ -178,7 +178,9 @@ fn expected_verdict(log: Log, contest: Contest) -> Verdict? {
     } else {
       kind = "tied"
       holders = 1 + past.count(entry => entry.value == value)
-      rarity = max(rarity, (1 + past.sum(entry => entry.observed_days)) / holders)
+      share = (1 + past.sum(entry => entry.observed_days)) / holders
+      beaten = past.filter(entry => entry.value != value).sum(entry => entry.observed_days)
+      rarity = max(rarity, min(share, 1 + beaten))
     }
   }
 

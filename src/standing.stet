@@ -80,7 +80,9 @@ pub fn rarity(earlier: [Occasion], score: Int, standing: Standing) -> Int {
   rival = standing.rival() else return all_days
   days_beaten = earlier.sum(past => if past.last > rival.last { Int(past.weight) } else { 0 })
 
-  // Tying a record is rare even if it was set last week.
-  shared_days = all_days / (1 + earlier.count(past => past.score == score))
+  // Tying a record is rare even if it was set last week, but not if it's tied every time.
+  holders = 1 + earlier.count(past => past.score == score)
+  days_below = earlier.sum(past => if past.reaches(score) { 0 } else { Int(past.weight) })
+  shared_days = min(all_days / holders, 1 + days_below)
   if standing is :tied(_) { max(1 + days_beaten, shared_days) } else { 1 + days_beaten }
 }
