@@ -12,6 +12,7 @@ fn with_files(scene: fn()) {
   files: List<(Str, [u8])> = [
     ("data/Ashby.csv", history),
     ("bad.csv", "date,low\n1999-12-31,cold\n"),
+    ("blank.csv", "date,low\n1999-12-31,\n"),
     ("empty.csv", "date,low\n"),
   ]
   scenarios.run(main, autostart: false, files: files, scene)
@@ -67,5 +68,12 @@ test "it says why it can't start" with scenarios {
       == CommandResult { exit_code: 1, stderr: "warmest: the files have no readings up to today\n" }
     expect run_command("data/Ashby.csv").stderr.contains("can't use the terminal")
     expect run_command("").exit_code == 2
+  })
+}
+
+test "a town whose file has no readings at all is named as missing" with scenarios {
+  with_files(() => {
+    _ = start_showing("data/Ashby.csv blank.csv", "Readings missing on this day: blank")
+    _ = start_showing("data/Ashby.csv empty.csv", "Readings missing on this day: empty")
   })
 }

@@ -143,3 +143,16 @@ test "the keys still work on a tiny terminal" {
 
   expect app.chosen_sentence is not none
 }
+
+// Ashby has a storm today, and `count` towns with names `length` long haven't reported.
+fn with_silent_towns(count: Int, length: Int) -> App {
+  last = "2000-02-01"
+  silent = ashby(:low, "5", last, [last])
+  towns = List.filled_by(count, at => renamed(silent, "T{at}".pad_end(length, 'x')))
+  App([ashby(:rain, "0", last, ["{last} 40"])] + towns, day(last), day(last))
+}
+
+test "the last of twelve towns that haven't reported is named" {
+  var app = with_silent_towns(12, 10)
+  expect type_keys(edit app, []).contains("T11x")
+}
