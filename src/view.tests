@@ -156,3 +156,29 @@ test "the last of twelve towns that haven't reported is named" {
   var app = with_silent_towns(12, 10)
   expect type_keys(edit app, []).contains("T11x")
 }
+
+test "the towns that haven't reported are all named or counted, and leave room for the list" {
+  (count, length) = (each(1, 2, 5, 24, 200), each(5, 40))
+  var app = with_silent_towns(count, length)
+  screen = type_keys(edit app, [])
+  expect app.towns[1..].all(town => screen.contains(town.name)) or screen.contains("{count} towns")
+  expect has_row(screen, "Ashby Wettest day on record")
+}
+
+// A town's readings of one measure.
+type Reported = not_ever | until_yesterday | until_today
+
+test "a town goes unnamed only if it has reported today, and all that it measures" {
+  today = day("2000-02-01")
+  var town = Town("Tarn", :metric), reports = List<Reported>()
+  for measure in history.Measure.all {
+    reported = each(Reported.all)
+    if reported is not :not_ever { town.series(measure).put(today - 1, 1000) }
+    if reported is :until_today { town.series(measure).put(today, 1000) }
+    reports.push(reported)
+  }
+
+  var app = App([Frozen.of(town)], today, today)
+  is_complete = reports.has(:until_today) and not reports.has(:until_yesterday)
+  expect type_keys(edit app, []).contains("Readings missing on this day: Tarn") != is_complete
+}
