@@ -38,4 +38,5 @@ The spec is a brief, so these were decided without the owner.
 **Files**
 - A reading has at most three decimal places, and lies within -95 to 65°C, -140 to 150°F, 0 to 2,000 mm or 0 to 80 inches. That refuses a code for "missing" such as -9999. The codes -99°F and 999 mm are refused too, with or without more nines after the point.
 - Two different readings for one town, day and measure stop the program. Town names are matched whatever their case.
-- The list names the towns that lack one of the day's readings, and the title says when the day isn't today.
+- The list counts the towns that lack one of the day's readings, or have none at all, and names as many as fit in three rows. Narrowed to a town, it warns of just that one.
+- The title says when the day isn't today.

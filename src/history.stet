@@ -107,11 +107,10 @@ pub fn Town.series(self, measure: Measure) -> edit Series {
   }
 }
 
-// Whether the town lacks a reading on `day` of something that it measures.
+// Whether the town lacks a reading on `day` of something that it measures, or has none at all.
 pub fn Town.lacks_reading(self, day: Day) -> Bool {
-  Measure.all.any(
-    measure => not @series(measure).readings.is_empty() and @series(measure).at(day) is none
-  )
+  measured = Measure.all.filter(measure => not @series(measure).readings.is_empty())
+  measured.is_empty() or measured.any(measure => @series(measure).at(day) is none)
 }
 
 // Returns the last day, up to `limit`, on which any of the towns observed anything.

@@ -26,6 +26,9 @@ pub fn Archive.add_file(edit self, text: Str, default_town: Str) {
     var reader = csv.named_reader(text, ',')
     reader.rename_columns(name => usual_heading(name.trim().lower_ascii()))
     columns = find_columns(reader.names)
+
+    // A file with no rows still stands for its town, which hasn't reported.
+    if columns.town is none { _ = @add_town(default_town, 1) }
     while reader.next() { @add_row(reader.row, reader.line, columns, default_town) }
   } catch csv.ParseError(e) {
     fail BadLine { line: e.line, reason: "{e.kind.message()}" }
@@ -70,19 +73,25 @@ fn Archive.add_row(edit self, cells: [Text], line: Int, columns: Columns, defaul
   date = cells[columns.date].trim()
   day = time.Date.parse(date)?.day_number()
     else fail BadLine { line, reason: "\"{date}\" isn't a date such as 2027-01-09" }
-  name = unicode.trim(if columns.town is some(at) { cells[at] } else { default_town })
-  if name.is_empty() { fail BadLine { line, reason: "the town is blank" } }
-
   units = @units
-  edit town = @towns.get_or_insert_by(
-    unicode.name_key(name),
-    () => Town(printf.replace_control_chars(name), units),
-  )
+  edit town = @add_town(if columns.town is some(at) { cells[at] } else { default_town }, line)
   for (measure, at) in columns.measures {
     cell = cells[at].trim()
     if cell is "" | "M" | "NA" { continue }
     add_reading(edit town, measure, day, parse_reading(cell, measure, units, line), line)
   }
+}
+
+// Returns the town, which may be there already.
+fn Archive.add_town(edit self, written_name: Str, line: Int) -> edit Town fails BadLine {
+  name = unicode.trim(written_name)
+  if name.is_empty() { fail BadLine { line, reason: "the town is blank" } }
+
+  units = @units
+  @towns.get_or_insert_by(
+    unicode.name_key(name),
+    () => Town(printf.replace_control_chars(name), units),
+  )
 }
 
 // Files may overlap, as long as they agree.

@@ -130,10 +130,16 @@ fn claim_list(edit app: App) {
       app.select(selected)
     }
 
-    unreported = app.unreported_towns()
-    if not unreported.is_empty() {
-      ui.label("Readings missing on this day: {unreported.join(", ")}", style: styles.warning)
-    }
+    unreported_warning(app.unreported_towns())
+  })
+}
+
+// The count comes first, since there may be no room for all the names.
+fn unreported_warning(names: [Text]) {
+  if names.is_empty() { return }
+  count = if names.size > 1 { " for {names.size.with_commas()} towns" } else { "" }
+  ui.column(height: :at_most(3), () => {
+    ui.text("Readings missing on this day{count}: {names.join(", ")}", style: styles.warning)
   })
 }
 
