@@ -77,3 +77,21 @@ test "a town whose file has no readings at all is named as missing" with scenari
     _ = start_showing("data/Ashby.csv empty.csv", "Readings missing on this day: empty")
   })
 }
+
+// Starts the program on a file that ends today.
+fn start_today() -> HostProcess {
+  today = time.date(Clock.now()).day_number()
+  scenarios.write_file("Tarn.csv", "date,low\n{history.date_of(today)},5\n")
+  process = start_showing("Tarn.csv", "Nothing stands out")
+  expect not screen(process).contains("not today")
+  process
+}
+
+test "left open overnight, it says that the day isn't today" with scenarios {
+  with_files(() => {
+    process = start_today()
+    scenarios.move_clock(24h)
+    process.type_text("a")
+    expect becomes_true(5s, () => screen(process).contains("(not today)"))
+  })
+}
