@@ -95,3 +95,17 @@ test "left open overnight, it says that the day isn't today" with scenarios {
     expect becomes_true(5s, () => screen(process).contains("(not today)"))
   })
 }
+
+test "however the computer's date moves, the title follows it with no key pressed" with scenarios {
+  with_files(() => {
+    process = start_today()
+    var days_on = 0
+    for _ in 0..2 {
+      days = each(-1, 0, 1, 400)
+      scenarios.move_clock(24h * days)
+      days_on += days
+      scenarios.wait(2s)
+      expect screen(process).contains("(not today)") == (days_on != 0)
+    }
+  })
+}
