@@ -12,8 +12,6 @@ pub type App {
   pub readonly towns: List<Frozen<Town>>,
   // The day that's being reported on.
   pub readonly day: Day,
-  // The computer's date.
-  pub readonly today: Day,
   ranked: List<Frozen<Finding>>,
   // What the list is narrowed to, if anything.
   pub readonly town: Text? = none,
@@ -37,9 +35,9 @@ pub type App {
 // The state of the dialog that chooses a town.
 pub data TownPicker { query: Text = "", selected: Size = 0 }
 
-pub fn App.new(take towns: List<Frozen<Town>>, day: Day, today: Day) -> App {
+pub fn App.new(take towns: List<Frozen<Town>>, day: Day) -> App {
   ranked = rank(towns, day)
-  App { towns, day, today, ranked }
+  App { towns, day, ranked }
 }
 
 fn rank(towns: [Frozen<Town>], day: Day) -> List<Frozen<Finding>> {

@@ -7,7 +7,7 @@ import screen_io { ScreenIo }
 import system
 import terminal
 import time
-import zone
+import zone { Zone }
 import extra/term_ui as ui
 import ./app { App }
 import ./history { Day, Town, Units }
@@ -51,29 +51,27 @@ fn load_towns(files: [cli.File], units: Units) -> List<Town> {
   archive.into_towns()
 }
 
-fn local_today() -> Day {
-  local_zone = zone.local(system.time_zone()) catch e { fail Failure { message: "{e}" } }
-  local_zone.to_local(Clock.now()).date.day_number()
-}
+fn today_in(local_zone: Zone) -> Day { local_zone.to_local(Clock.now()).date.day_number() }
 
-fn load(options: Options) -> App {
+fn load(options: Options, today: Day) -> App {
   towns = load_towns(options.files, options.units)
-  today = local_today()
   day = options.date?.day_number()
     else history.latest_day(towns, today)
     else fail Failure { message: "the files have no readings up to today" }
   var shared_towns = List<Frozen<Town>>()
   for town in take towns { shared_towns.push(Frozen.of(town)) }
-  App(shared_towns, day, today)
+  App(shared_towns, day)
 }
 
 // Takes over the terminal, runs the view until it ends, and then puts the terminal back.
-fn run_on_screen(edit app: App) -> ui.Ending {
+fn run_on_screen(edit app: App, local_zone: Zone) -> ui.Ending {
   // The screen goes to the terminal even if standard output is redirected.
   (ending, received) = terminal.take_over_output(() => {
     terminal.full_screen(time_to_stop, screen => with ScreenIo = screen.io() {
       ui.run(edit app, (edit draft, edit provider) => with ui.View = edit provider {
-        view.show(edit draft)
+        // This redraws the title when midnight passes, even if no key is pressed.
+        _ = ui.every("date", 1s)
+        view.show(edit draft, today_in(local_zone))
       })
     })
   })
@@ -85,11 +83,15 @@ fn run_on_screen(edit app: App) -> ui.Ending {
 
 fn main() -> u8 {
   options = cli.read<Options>("warmest") catch e { return cli.report(e) }
-  var app = load(options) catch e {
+  local_zone = zone.local(system.time_zone()) catch e {
+    return io.report(1, "warmest: {system.unquoted_line("{e}")}")
+  }
+
+  var app = load(options, today_in(local_zone)) catch e {
     return io.report(1, "warmest: {system.unquoted_line(e.message)}")
   }
 
-  ending = run_on_screen(edit app) catch e {
+  ending = run_on_screen(edit app, local_zone) catch e {
     return io.report(1, "warmest: can't use the terminal: {e}")
   }
 

@@ -4,6 +4,7 @@ import extra/tui { Run, Style }
 import ./app { App, TownPicker }
 import ./contests { Topic }
 import ./findings { Finding }
+import ./history { Day }
 import ./styles
 import ./support_view
 import ./wording
@@ -17,9 +18,10 @@ const claim_columns = [
 
 const topic_keys: [(Char, Topic); 3] = [('h', :heat), ('c', :cold), ('r', :rain)]
 
-// This runs again after every key, so it changes the state only inside a handler.
-pub fn show(edit app: App) {
-  title_bar(app)
+// This runs again after every key, so it changes the state only inside a handler. `today` is the
+// computer's date.
+pub fn show(edit app: App, today: Day) {
+  title_bar(app, today)
   if app.opened is some(support) {
     sentence_panel(support.finding)
     app.selected_rival = support_view.show(support.value, app.selected_rival)
@@ -48,12 +50,12 @@ fn print_key(edit app: App) {
   }
 }
 
-fn title_bar(app: App) {
+fn title_bar(app: App, today: Day) {
   var runs: List<Run> = [
     Run { text: " Warmest Since When  ", style: styles.strong },
     Run { text: wording.long_date(app.day) },
   ]
-  if app.day != app.today {
+  if app.day != today {
     runs.push(Run { text: " (not today)", style: styles.warning })
   }
 

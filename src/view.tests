@@ -16,11 +16,12 @@ fn region() -> App {
     renamed(ashby(:low, "5", last, [last]), "Tarn"),
     renamed(ashby(:low, "5", last, ["2018-10-30 -9", "{last} -1"]), "Åby"),
   ]
-  App(towns, day(last), day(last))
+  App(towns, day(last))
 }
 
 fn render(edit session: ui.Session, edit app: App) -> Text {
-  session.render((edit provider) => with ui.View = edit provider { show(edit app) }).text()
+  today = day("2019-10-09")
+  session.render((edit provider) => with ui.View = edit provider { show(edit app, today) }).text()
 }
 
 // Types each group of keys in turn, and returns the text on the screen.
@@ -60,7 +61,7 @@ test "p chooses the selected claim" {
 }
 
 test "an old day says that it's old, and an empty list has nothing to print" {
-  var app = App(region().towns, day("1999-01-01"), day("2019-10-09"))
+  var app = App(region().towns, day("1999-01-01"))
   screen = type_keys(edit app, ["p"])
   expect screen.contains("1 January 1999 (not today)") and screen.contains("Nothing stands out")
   expect app.chosen_sentence is none
@@ -149,7 +150,7 @@ fn with_silent_towns(count: Int, length: Int) -> App {
   last = "2000-02-01"
   silent = ashby(:low, "5", last, [last])
   towns = List.filled_by(count, at => renamed(silent, "T{at}".pad_end(length, 'x')))
-  App([ashby(:rain, "0", last, ["{last} 40"])] + towns, day(last), day(last))
+  App([ashby(:rain, "0", last, ["{last} 40"])] + towns, day(last))
 }
 
 test "the last of twelve towns that haven't reported is named" {
@@ -178,7 +179,7 @@ test "a town goes unnamed only if it has reported today, and all that it measure
     reports.push(reported)
   }
 
-  var app = App([Frozen.of(town)], today, today)
+  var app = App([Frozen.of(town)], today)
   is_complete = reports.has(:until_today) and not reports.has(:until_yesterday)
   expect type_keys(edit app, []).contains("Readings missing on this day: Tarn") != is_complete
 }
