@@ -17,11 +17,14 @@ pub data Race { condition: Condition, edge: Edge, season: Season }
 
 // Returns the races that a town's day can be entered in.
 pub fn races(town: Town, today: Day) -> List<Race> {
-  Edge.all.flat_map(edge => [Condition.frost, Condition.hot].filter_map(condition => {
-    is_south = try is_southern(town.series(condition.measure), today)
+  var entered = List<Race>()
+  for condition in [Condition.frost, Condition.hot] {
+    is_south = is_southern(town.series(condition.measure), today) else continue
     season: Season = if is_south == (condition is :frost) { :from_january } else { :from_july }
-    Race { condition, edge, season }
-  }))
+    for edge in Edge.all { entered.push(Race { condition, edge, season }) }
+  }
+
+  entered
 }
 
 // The files don't say where a station is, but its Julys are colder than its Januaries if it's south
