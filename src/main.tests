@@ -109,3 +109,5 @@ test "however the computer's date moves, the title follows it with no key presse
     }
   })
 }
+
+test "a file named St. Ives isn't the town of St" { expect file_stem("St. Ives") == "St. Ives" }
