@@ -111,3 +111,9 @@ test "however the computer's date moves, the title follows it with no key presse
 }
 
 test "a file named St. Ives isn't the town of St" { expect file_stem("St. Ives") == "St. Ives" }
+
+test "a town's name survives being a file's, in any folder and with or without an extension" {
+  name = each("Ashby", "Åby", "St. Ives", "Sault Ste. Marie", "Washington D.C.")
+  path = each("", "./", "data.2027/") + name + each("", ".csv", ".CSV", ".txt")
+  expect file_stem(path) == name
+}
