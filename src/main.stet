@@ -33,10 +33,11 @@ type Failure { message: Text }
 // How long the program has to finish after a signal such as SIGTERM.
 const time_to_stop = 5s
 
-// Returns "Ashby" for "stations/Ashby.csv".
+// Returns "Ashby" for "stations/Ashby.csv". The point in "St. Ives" doesn't start an extension.
 fn file_stem(path: Str) -> Str {
   name = path.cut_last('/').1 else path
-  name.cut_last('.').0
+  (stem, some(extension)) = name.cut_last('.') else return name
+  if extension.is_empty() or extension.has(' ') { name } else { stem }
 }
 
 fn load_towns(files: [cli.File], units: Units) -> List<Town> {
