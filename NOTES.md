@@ -5,6 +5,11 @@ The spec is a brief, so these were decided without the owner.
 - **What do station histories look like?** They're CSV files with a date, a high, a low and the rain. One bad cell stops the program and names its line, since a guess could end up on air.
 - **Which day is today?** It's the latest day with a reading, up to the computer's date. A sentence gives its date and never says "today", so an old file can't make it false.
 - **What is rarity?** It's the number of observed days that a claim stands above, and not the years that it reaches back. So the wettest day in nine years outranks the warmest 9 January in sixty.
+- **Is a town one station?** Rows with the same name are joined, even if their STATION ids differ, so a record can span a move to another site without saying so. The alternative is a history for each id.
+- **Should a file say its units?** `--units` is taken on trust. A rain gauge's file in inches, loaded without it, gives "3.1 mm of rain" for 3.1 inches, and one in NOAA's tenths is ten times too wet. The alternative is to require `--units`, or units in the headings.
+- **Should suspect readings be refused?** These are taken as weather, and can make a false record: a low above that day's high, a code that's also ordinary weather, such as 99.9 mm, and a last row that's cut short, as from 0.4 to 0. Refusing them would also refuse some good files, such as any with no final line break.
+- **Should it warn of a column that it doesn't know?** One headed `rainfall` is ignored, like NOAA's extra columns, so the town seems not to measure rain and "nothing stands out". The alternative is to warn of each measure that a town never has.
+- **Should a file give its hemisphere?** A station that's never read in January, or never in July, gets no earliest or latest claims, even true ones. An option or a latitude would bring them back.
 
 ## Rules that always hold
 1. A tie is never called a new record.

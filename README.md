@@ -32,7 +32,7 @@ Each file is a CSV, with its rows in any order.
 
 - It needs `date`, and any of `high`, `low` and `rain`. Without `town`, the file's name is the town. NOAA's headings work too: NAME or STATION, TMAX, TMIN and PRCP.
 - Readings are in °C and mm, or with `--units us` in °F and inches, and not in tenths of those.
-- A blank cell, `M`, `NA` or an absent row is missing. `T`, a trace of rain, counts as none.
+- A blank cell, `M`, `NA` or an absent row is missing. A code such as -9999, -99 or 999.9 is refused. `T`, a trace of rain, counts as none.
 - A town can be spread over several files, such as an archive and this morning's readings.
 
 ## What it looks for
@@ -47,8 +47,8 @@ A rarity of "1 in 3,000" means that the claim stands above about 3,000 observed 
 The proofs start from the loaded readings, and end at the text of the sentence. They're about calls that return, so they don't rule out a crash.
 
 **Every claim,** whether it's about a day, a run of days, a streak or a season:
-- A tie is never a new record, and a tied record was never exceeded. "Since" names the most recent occasion that equaled or exceeded today. For an earliest or latest frost or hot day, that's the first or last of its season.
-- It counts each missing day that it reaches across, once, and no other. No reading for any other gap could make it false.
+- A tie is never a new record, and a tied record was never exceeded. "Since" names the most recent occasion that equaled or exceeded today. For an earliest or latest frost or hot day, that's the first or last of its season. A run of temperatures with a missing day isn't compared.
+- It counts each missing day that it reaches across, once, and no other. Days before the town's first reading don't count. No reading for any other gap could make it false.
 - A missing day never extends a streak, whether it's today's or its rival.
 
 These take as given which reading each contest uses and whether high or low wins, the thresholds, which days share today's month or date, and the month in which a town's season starts. Those are only tested.
@@ -79,4 +79,4 @@ These run on made-up histories in °C and mm, from both hemispheres, that are fu
 - Each headline and sentence is written again from the readings (src/read_aloud.tests).
 - Corrections to each past reading are tried, to see that a claim is dropped just when it follows from another (src/implying.tests).
 
-Drawn rows check that files are joined without losing or moving a reading, and drawn keys that `p` chooses the sentence on the screen. Examples check the refusals, the thresholds, US units and the screens. One script runs the built program on 24 towns of 150 years. Nothing has been run on a real station's file.
+Drawn rows check that files are joined without losing or moving a reading, and drawn keys that `p` chooses the sentence on the screen. Drawn closures check that no season splits a winter. Examples check the refusals, the thresholds, US units and the screens. One script runs the built program on 24 towns of 150 years. Nothing has been run on a real station's file.
