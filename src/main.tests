@@ -1,6 +1,7 @@
 // These tests run the real main on a simulated machine.
 import extra/tui
 import server/scenarios { CommandResult, HostProcess, becomes_true, run_command, start_command }
+import ./fixtures
 
 fn ashby() -> Text {
   early_days = List.filled_by(11, at => "1990-01-{(at + 1).zero_pad(2)},0\n")
@@ -116,4 +117,53 @@ test "a town's name survives being a file's, in any folder and with or without a
   name = each("Ashby", "Åby", "St. Ives", "Sault Ste. Marie", "Washington D.C.")
   path = each("", "./", "data.2027/") + name + each("", ".csv", ".CSV", ".txt")
   expect file_stem(path) == name
+}
+
+// Returns a file that has a row for each day from 1 December 2026 to 8 January 2027, in which DATE
+// stands for the day.
+fn quiet_days(headings: Str, row: Str) -> Text {
+  var text = "{headings}\n"
+  for day in fixtures.day("2026-12-01")..=fixtures.day("2027-01-08") {
+    text.add(row.replace("DATE", "{history.date_of(day)}") + "\n")
+  }
+
+  text
+}
+
+fn expect_refusal(arguments: Str, message: Str) {
+  expect run_command(arguments) == CommandResult { exit_code: 1, stderr: "warmest: {message}\n" }
+}
+
+fn print_first_claim(process: HostProcess) -> Text {
+  process.type_text("p")
+  expect process.wait_for_exit(5s) == 0
+  process.stdout()
+}
+
+test "a low above the high is refused, and one that equals it isn't" with scenarios {
+  with_files(() => {
+    quiet = quiet_days("date,high,low", "DATE,10,3")
+    scenarios.write_file("Ashby.csv", quiet + "2027-01-09,2,25\n")
+    expect_refusal(
+      "Ashby.csv",
+      "Ashby.csv, line 41: Ashby's low of 25°C is above its high of 2°C on 2027-01-09",
+    )
+
+    scenarios.write_file("Ashby.csv", quiet + "2027-01-09,10,10\n")
+    expect print_first_claim(start_showing("Ashby.csv --date 2027-01-09", "On air"))
+      == "On 9 January 2027, Ashby had a low of 10°C, its warmest night on record, "
+        + "in readings that go back to December 2026.\n"
+  })
+}
+
+test "a low above another file's high is refused in the second file, on any date" with scenarios {
+  with_files(() => {
+    scenarios.write_file("highs.csv", "date,town,high\n2027-01-09,Ashby,-3\n")
+    scenarios.write_file("lows.csv", "date,town,low\n2027-01-09,ashby,-2.9\n")
+    fault = "low of -2.9°C is above its high of -3°C on 2027-01-09"
+    for option in ["", " --date 2027-01-01"] {
+      expect_refusal("highs.csv lows.csv{option}", "lows.csv, line 2: Ashby's {fault}")
+      expect_refusal("lows.csv highs.csv{option}", "highs.csv, line 2: ashby's {fault}")
+    }
+  })
 }
