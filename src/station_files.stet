@@ -9,6 +9,13 @@ pub data BadLine { line: Int, reason: Text }
 
 // The towns read so far, by `unicode.name_key`.
 pub type Archive { units: Units, towns: Map<Text, Town> }
+  claim every _, town in @towns { has_no_low_above_high(town) }
+
+spec fn has_no_low_above_high(town: Town) -> Bool {
+  every day: Int {
+    if town.lows.at(day) is some(low) and town.highs.at(day) is some(high) { low <= high }
+  }
+}
 
 // The weather could reach -99°F or 999 mm, but these are far likelier to mean "missing".
 const codes_within_range: List<Int> = [
@@ -37,6 +44,8 @@ pub fn Archive.add_file(edit self, text: Str, default_town: Str) {
 
 // Returns the towns in alphabetical order.
 pub fn Archive.into_towns(take self) -> List<Town> {
+  claim every town in result { has_no_low_above_high(town) }
+
   var towns = List<Town>()
   for _, town in take @towns { towns.push(town) }
   towns.sort_by(town => unicode.name_key(town.name))

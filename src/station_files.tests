@@ -73,18 +73,14 @@ test "a damaged file is read or refused, and never crashes" (position: u16, new_
 type Few = Int where 0 <= it <= 2
 data Row { town: Few, day: Few, measure: Measure, tenths: Few?, is_in_second_file: Bool }
 
-test "each reading goes to its own town, day and measure, unless two disagree" (rows: List<Row>) {
-  names = ["Ashby", "Orsk", "Tarn"]
+const names: List<Text> = ["Ashby", "Orsk", "Tarn"]
+
+// Writes the rows as two files, whose columns are in opposite orders.
+fn load_rows(rows: [Row]) -> List<Town> {
   var first = "town,date,high,low,rain\n", second = "rain,low,high,date,town\n"
-  var model = Map<(Text, Int, Measure), Int>(), has_conflict = false
   for row in rows {
     var cells: List<Text> = [names[row.town], "1970-01-0{1 + 2 * row.day}", "", "", ""]
-    if row.tenths is some(tenths) {
-      cells[2 + Int(row.measure)] = "0.{tenths}"
-      earlier = model.put((names[row.town], 2 * row.day, row.measure), 100 * tenths)
-      if earlier is some(reading) and reading != 100 * tenths { has_conflict = true }
-    }
-
+    if row.tenths is some(tenths) { cells[2 + Int(row.measure)] = "0.{tenths}" }
     if row.is_in_second_file {
       second.add("{cells.reversed().join(",")}\n")
     } else {
@@ -92,12 +88,43 @@ test "each reading goes to its own town, day and measure, unless two disagree" (
     }
   }
 
-  if has_conflict {
-    expect load([first, second]) fails BadLine { .. }
-    return
+  load([first, second])
+}
+
+fn refused_line(rows: [Row]) -> Int? {
+  _ = load_rows(rows) catch e { return e.line }
+  none
+}
+
+// Whether two rows can't both be true of one station.
+fn clash(a: Row, b: Row) -> Bool {
+  if a.town != b.town or a.day != b.day { return false }
+  (some(a_tenths), some(b_tenths)) = (a.tenths, b.tenths) else return false
+  match (a.measure, b.measure) {
+    (:low, :high) => a_tenths > b_tenths
+    (:high, :low) => a_tenths < b_tenths
+    else => a.measure == b.measure and a_tenths != b_tenths
+  }
+}
+
+test "a row is refused if it clashes with an earlier one, and otherwise its reading is kept" (
+  rows: List<Row>,
+) {
+  var kept = List<Row>(), model = Map<(Text, Int, Measure), Int>()
+  for row in rows.sorted_by(row => row.is_in_second_file) {
+    if kept.any(earlier => clash(earlier, row)) {
+      line = 2 + kept.count(earlier => earlier.is_in_second_file == row.is_in_second_file)
+      expect refused_line(kept + [row]) == line
+      continue
+    }
+
+    kept.push(row)
+    if row.tenths is some(tenths) {
+      model[(names[row.town], 2 * row.day, row.measure)] = 100 * tenths
+    }
   }
 
-  towns = load([first, second])
+  towns = load_rows(kept)
   expect towns.size == Set.of(rows.map(row => row.town)).size
   for town in towns {
     for measure in Measure.all {
