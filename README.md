@@ -33,6 +33,7 @@ Each file is a CSV, with its rows in any order.
 - It needs `date`, and any of `high`, `low` and `rain`. Without `town`, the file's name is the town. NOAA's headings work too: NAME or STATION, TMAX, TMIN and PRCP.
 - Readings are in °C and mm, or with `--units us` in °F and inches, and not in tenths of those.
 - A blank cell, `M`, `NA` or an absent row is missing. A code such as -9999, -99 or 999.9 is refused. `T`, a trace of rain, counts as none.
+- A day whose low is above its high is refused.
 - A town can be spread over several files, such as an archive and this morning's readings.
 
 ## What it looks for
@@ -44,7 +45,7 @@ Each file is a CSV, with its rows in any order.
 A rarity of "1 in 3,000" means that the claim stands above about 3,000 observed days. [NOTES.md](NOTES.md) has the finer rules.
 
 ## What's proved
-The proofs start from the loaded readings, and end at the text of the sentence. They're about calls that return, so they don't rule out a crash.
+The proofs start from the parsed readings, and end at the text of the sentence. They're about calls that return, so they don't rule out a crash.
 
 **Every claim,** whether it's about a day, a run of days, a streak or a season:
 - A tie is never a new record, and a tied record was never exceeded. "Since" names the most recent occasion that equaled or exceeded today. For an earliest or latest frost or hot day, that's the first or last of its season. A run of temperatures with a missing day isn't compared.
@@ -71,7 +72,7 @@ The superlative's name, the words around a figure, the digits and unit of a temp
 - Each rival really happened, and it's said to have exceeded or equaled today just when it did. The rival that the sentence names is shown and marked. Which others are shown, and whether a season "fell short" or "has a gap", are only tested.
 - Its gaps are the claim's missing days, and add up to the count in the sentence.
 
-Storing a reading is proved to change no other day's. Reading the files is only tested.
+**The files:** no town is loaded with a day whose low is above its high, and storing a reading changes no other day's. The rest of reading them is only tested, including that good files are accepted.
 
 ## What's only tested
 These run on made-up histories in °C and mm, from both hemispheres, that are full of ties and gaps:
@@ -79,4 +80,4 @@ These run on made-up histories in °C and mm, from both hemispheres, that are fu
 - Each headline and sentence is written again from the readings (src/read_aloud.tests).
 - Corrections to each past reading are tried, to see that a claim is dropped just when it follows from another (src/implying.tests).
 
-Drawn rows check that files are joined without losing or moving a reading, and drawn keys that `p` chooses the sentence on the screen. Drawn closures check that no season splits a winter. Examples check the refusals, the thresholds, US units and the screens. One script runs the built program on 24 towns of 150 years. Nothing has been run on a real station's file.
+Drawn rows check that files are joined without losing or moving a reading, and refused at the first row that clashes with another. Drawn keys check that `p` chooses the sentence on the screen. Drawn closures check that no season splits a winter. Examples check the refusals, the thresholds, US units and the screens. One script runs the built program on 24 towns of 150 years. Nothing has been run on a real station's file.

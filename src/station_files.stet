@@ -4,6 +4,7 @@ import printf
 import time
 import unicode
 import ./history { Day, Measure, Reading, Thousandths, Town, Units, date_of }
+import ./wording { quantity }
 
 pub data BadLine { line: Int, reason: Text }
 
@@ -103,10 +104,20 @@ fn Archive.add_town(edit self, written_name: Str, line: Int) -> edit Town fails 
   )
 }
 
-// Files may overlap, as long as they agree.
+// Files may overlap, as long as they agree. A day's high and low may come from different rows.
 fn add_reading(edit town: Town, measure: Measure, day: Day, reading: Reading, line: Int) {
+  claim if has_no_low_above_high(old town) { has_no_low_above_high(town) }
+
   if town.series(measure).at(day) is some(earlier) and earlier != reading {
     reason = "{town.name} already has a different {measure.label} for {date_of(day)}"
+    fail BadLine { line, reason }
+  }
+
+  day_high: Reading? = if measure is :high { reading } else { town.highs.at(day) }
+  day_low: Reading? = if measure is :low { reading } else { town.lows.at(day) }
+  if day_low is some(low) and day_high is some(high) and low > high {
+    reason = "{town.name}'s low of {quantity(low, :low, town.units)} is above its high of "
+      + "{quantity(high, :high, town.units)} on {date_of(day)}"
     fail BadLine { line, reason }
   }
 
