@@ -167,3 +167,30 @@ test "a low above another file's high is refused in the second file, on any date
     }
   })
 }
+
+fn quiet_station() -> Text { quiet_days("STATION,NAME,DATE,TMAX", "US1,Ashby,DATE,10") }
+
+test "a town's second station id is refused where it first appears" with scenarios {
+  with_files(() => {
+    row = "US2,Ashby,2027-01-09,14\n"
+    fault = "Ashby has two station ids, US1 and US2. "
+      + "Rename one to keep them apart, or remove the STATION column to join them"
+    scenarios.write_file("ids.csv", quiet_station() + row)
+    expect_refusal("ids.csv", "ids.csv, line 41: {fault}")
+
+    scenarios.write_file("ids.csv", quiet_station())
+    scenarios.write_file("more.csv", "STATION,NAME,DATE,TMAX\n{row}")
+    expect_refusal("ids.csv more.csv", "more.csv, line 2: {fault}")
+  })
+}
+
+test "a file with no station ids joins a station's town by name" with scenarios {
+  with_files(() => {
+    scenarios.write_file("ids.csv", quiet_station())
+    scenarios.write_file("morning.csv", "date,town,high\n2027-01-09,Ashby,14\n")
+    process = start_showing("ids.csv morning.csv --date 2027-01-09", "On air")
+    expect print_first_claim(process)
+      == "On 9 January 2027, Ashby had a high of 14°C, its warmest day on record, "
+        + "in readings that go back to December 2026.\n"
+  })
+}
