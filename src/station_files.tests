@@ -69,19 +69,29 @@ test "a damaged file is read or refused, and never crashes" (position: u16, new_
   _ = tasks.isolated(limits: tasks.Limits { cpu: :total(5s) }, () => refusal(input.utf8_lossy()))
 }
 
-// With so few towns, days and values, rows often repeat or contradict each other.
+// With so few towns, stations, days and values, rows often repeat or contradict each other.
 type Few = Int where 0 <= it <= 2
-data Row { town: Few, day: Few, measure: Measure, tenths: Few?, is_in_second_file: Bool }
+
+data Row {
+  town: Few,
+  station: Few?,
+  day: Few,
+  measure: Measure,
+  tenths: Few?,
+  is_in_second_file: Bool,
+}
 
 const names: List<Text> = ["Ashby", "Orsk", "Tarn"]
 
 // Writes the rows as two files, whose columns are in opposite orders.
 fn load_rows(rows: [Row]) -> List<Town> {
-  var first = "town,date,high,low,rain\n", second = "rain,low,high,date,town\n"
+  var first = "town,date,high,low,rain,station\n", second = "station,rain,low,high,date,town\n"
   for row in rows {
-    var cells: List<Text> = [names[row.town], "1970-01-0{1 + 2 * row.day}", "", "", ""]
+    var cells: List<Text> = [names[row.town], "1970-01-0{1 + 2 * row.day}", "", "", "", ""]
     if row.tenths is some(tenths) { cells[2 + Int(row.measure)] = "0.{tenths}" }
+    if row.station is some(number) { cells[5] = "US{number}" }
     if row.is_in_second_file {
+      cells[5] = " {cells[5]} "
       second.add("{cells.reversed().join(",")}\n")
     } else {
       first.add("{cells.join(",")}\n")
@@ -98,7 +108,9 @@ fn refused_line(rows: [Row]) -> Int? {
 
 // Whether two rows can't both be true of one station.
 fn clash(a: Row, b: Row) -> Bool {
-  if a.town != b.town or a.day != b.day { return false }
+  if a.town != b.town { return false }
+  if a.station is not none and b.station is not none and a.station != b.station { return true }
+  if a.day != b.day { return false }
   (some(a_tenths), some(b_tenths)) = (a.tenths, b.tenths) else return false
   match (a.measure, b.measure) {
     (:low, :high) => a_tenths > b_tenths
@@ -133,6 +145,32 @@ test "a row is refused if it clashes with an earlier one, and otherwise its read
       }
     }
   }
+}
+
+test "two ids are refused in any order, whatever is read between them" {
+  (first, last) = each(("US1", "US2"), ("US2", "US1"), ("US1", "us1"))
+  between =
+    each("town,date,low\nAshby,1970-01-01,1\n", "station,name,date,low\n,Ashby,1970-01-01,1\n")
+
+  // The readings disagree too, but the ids are the reason for that.
+  files: List<Str> = [
+    "station,name,date,high\n{first},Ashby,1970-01-01,5\n",
+    between,
+    "station,name,date,high\n{last},ASHBY,1970-01-01,6\n",
+  ]
+  _ = load(files) catch e {
+    expect e.reason.starts_with("Ashby has two station ids, {first} and {last}.")
+    return
+  }
+
+  panic("they were joined")
+}
+
+test "an id that stands in for a name is still an id" {
+  expect load(["station,date,low\nUS1,1970-01-01,1\nUS2,1970-01-01,2\n"]).size == 2
+  expect load([
+    "station,date,low\nUS1,1970-01-01,1\n", "station,name,date,low\nUS2,US1,1970-01-02,1\n",
+  ]) fails BadLine { line: 2, .. }
 }
 
 test "-99°F and 999.9 mm aren't taken for weather" {
