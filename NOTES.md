@@ -5,7 +5,6 @@ The spec is a brief, so these were decided without the owner.
 - **What do station histories look like?** They're CSV files with a date, a high, a low and the rain. One bad cell stops the program and names its line, since a guess could end up on air.
 - **Which day is today?** It's the latest day with a reading, up to the computer's date. A sentence gives its date and never says "today", so an old file can't make it false.
 - **What is rarity?** It's the number of observed days that a claim stands above, and not the years that it reaches back. So the wettest day in nine years outranks the warmest 9 January in sixty.
-- **Is a town one station?** Rows with the same name are joined, even if their STATION ids differ, so a record can span a move to another site without saying so. The alternative is a history for each id.
 - **Should a file say its units?** `--units` is taken on trust. A rain gauge's file in inches, loaded without it, gives "3.1 mm of rain" for 3.1 inches, and one in NOAA's tenths is ten times too wet. The alternative is to require `--units`, or units in the headings.
 - **Should suspect readings be refused?** These are taken as weather, and can make a false record: a code that's also ordinary weather, such as 99.9 mm, and a last row that's cut short, as from 0.4 to 0. Refusing them would also refuse some good files, such as any with no final line break.
 - **Should it warn of a column that it doesn't know?** One headed `rainfall` is ignored, like NOAA's extra columns, so the town seems not to measure rain and "nothing stands out". The alternative is to warn of each measure that a town never has.
@@ -19,7 +18,7 @@ The spec is a brief, so these were decided without the owner.
 5. No claim is listed beside a stronger one that implies it, and no claim is dropped without one.
 6. The rarest claim comes first.
 7. The sentence that's printed is the one for the claim that I chose.
-8. No claim rests on a day whose low is above its high, whatever the order of the rows and files.
+8. No claim rests on a day whose low is above its high, or on two station ids, whatever the order of the rows and files.
 
 ## Other rules
 **Comparing**
@@ -45,5 +44,6 @@ The spec is a brief, so these were decided without the owner.
 - A reading has at most three decimal places, and lies within -95 to 65°C, -140 to 150°F, 0 to 2,000 mm or 0 to 80 inches. That refuses a code for "missing" such as -9999. The codes -99°F and 999 mm are refused too, with or without more nines after the point.
 - Two different readings for one town, day and measure stop the program. Town names are matched whatever their case.
 - A low above that day's high stops the program, on any date, at whichever of the two was read second. Equal figures are fine.
+- A town's second station id stops the program where it first appears, even in a row with no readings. Spaces around an id don't count, but its case does. An id that stands in for a missing name is still an id.
 - The list counts the towns that lack one of the day's readings, or have none at all, and names as many as fit in three rows. Narrowed to a town, it warns of just that one.
 - The title says when the day isn't today.

@@ -35,6 +35,7 @@ Each file is a CSV, with its rows in any order.
 - A blank cell, `M`, `NA` or an absent row is missing. A code such as -9999, -99 or 999.9 is refused. `T`, a trace of rain, counts as none.
 - A day whose low is above its high is refused.
 - A town can be spread over several files, such as an archive and this morning's readings.
+- A town with two STATION ids is refused. Rename one to keep them apart, or remove the column to join them. A row with no id joins its town by name.
 
 ## What it looks for
 - The warmest and coldest day and night, and the wettest day: of all, for the month, and for the date.
@@ -72,7 +73,7 @@ The superlative's name, the words around a figure, the digits and unit of a temp
 - Each rival really happened, and it's said to have exceeded or equaled today just when it did. The rival that the sentence names is shown and marked. Which others are shown, and whether a season "fell short" or "has a gap", are only tested.
 - Its gaps are the claim's missing days, and add up to the count in the sentence.
 
-**The files:** no town is loaded with a day whose low is above its high, and storing a reading changes no other day's. The rest of reading them is only tested, including that good files are accepted.
+**The files:** no town is loaded with a day whose low is above its high, and storing a reading changes no other day's. The rest of reading them is only tested, including that a town has one station id, and that good files are accepted.
 
 ## What's only tested
 These run on made-up histories in °C and mm, from both hemispheres, that are full of ties and gaps:

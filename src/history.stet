@@ -26,7 +26,15 @@ pub type Series { pub readonly first: Day = 0, readings: Deque<Reading?> = Deque
   // "Readings that go back to" names a day that was observed.
   claim @readings.is_empty() or @readings[0] is not none
 
-pub data Town { name: Text, units: Units, highs: Series, lows: Series, rain: Series }
+pub data Town {
+  name: Text,
+  // It's none if no file gave one.
+  station_id: Text? = none,
+  units: Units,
+  highs: Series,
+  lows: Series,
+  rain: Series,
+}
 
 pub fn date_of(day: Day) -> time.Date { time.Date.from_day_number(day) }
 

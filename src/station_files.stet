@@ -24,7 +24,7 @@ const codes_within_range: List<Int> = [
 ]
 
 // Where each kind of cell is in a row.
-type Columns { date: Int, town: Int?, measures: List<(Measure, Int)> }
+type Columns { date: Int, town: Int?, station: Int?, measures: List<(Measure, Int)> }
 
 pub fn Archive.new(units: Units) -> Archive { Archive { units, towns: Map() } }
 
@@ -72,8 +72,9 @@ fn find_columns(headings: [Text]) -> Columns {
     fail BadLine { line: 1, reason: "there's no high, low or rain column" }
   }
 
-  // A station's id is used only if it has no name. Without either, stations would be mixed up.
-  Columns { date, town: headings.find("town") else headings.find("station"), measures }
+  // A station's id names the town if nothing else does, or stations would be mixed up.
+  station = headings.find("station")
+  Columns { date, town: headings.find("town") else station, station, measures }
 }
 
 fn Archive.add_row(edit self, cells: [Text], line: Int, columns: Columns, default_town: Str) {
@@ -85,6 +86,7 @@ fn Archive.add_row(edit self, cells: [Text], line: Int, columns: Columns, defaul
     else fail BadLine { line, reason: "\"{date}\" isn't a date such as 2027-01-09" }
   units = @units
   edit town = @add_town(if columns.town is some(at) { cells[at] } else { default_town }, line)
+  if columns.station is some(at) { add_station_id(edit town, unicode.trim(cells[at]), line) }
   for (measure, at) in columns.measures {
     cell = cells[at].trim()
     if cell is "" | "M" | "NA" { continue }
@@ -102,6 +104,17 @@ fn Archive.add_town(edit self, written_name: Str, line: Int) -> edit Town fails 
     unicode.name_key(name),
     () => Town(printf.replace_control_chars(name), units),
   )
+}
+
+// A town has one station, so that no record is set against another site's history.
+fn add_station_id(edit town: Town, id: Str, line: Int) {
+  if id.is_empty() { return }
+  if town.station_id is none { town.station_id = id }
+  if town.station_id is some(earlier) and earlier != id {
+    reason = "{town.name} has two station ids, {earlier} and {id}. "
+      + "Rename one to keep them apart, or remove the STATION column to join them"
+    fail BadLine { line, reason }
+  }
 }
 
 // Files may overlap, as long as they agree. A day's high and low may come from different rows.
