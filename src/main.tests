@@ -189,8 +189,57 @@ test "a file with no station ids joins a station's town by name" with scenarios 
     scenarios.write_file("ids.csv", quiet_station())
     scenarios.write_file("morning.csv", "date,town,high\n2027-01-09,Ashby,14\n")
     process = start_showing("ids.csv morning.csv --date 2027-01-09", "On air")
+    expect screen(process).contains("Not in the files: Ashby (low, rain)")
     expect print_first_claim(process)
       == "On 9 January 2027, Ashby had a high of 14°C, its warmest day on record, "
         + "in readings that go back to December 2026.\n"
+  })
+}
+
+fn downpour(heading: Str) -> Text {
+  quiet_days("date,high,low,{heading}", "DATE,10,3,1") + "2027-01-09,10,3,80\n"
+}
+
+test "rain under an unknown heading is said not to be in the files" with scenarios {
+  with_files(() => {
+    scenarios.write_file("Ashby.csv", downpour("rainfall"))
+    unread = start_showing("Ashby.csv --date 2027-01-09", "Nothing stands out on this day.")
+    expect screen(unread).contains("Not in the files: Ashby (rain)")
+
+    scenarios.write_file("Ashby.csv", downpour("rain"))
+    loaded = start_showing("Ashby.csv --date 2027-01-09", "1 in 40 Ashby Wettest day on record")
+    expect not screen(loaded).contains("Not in the files")
+  })
+}
+
+// Returns the rows that say what wasn't loaded or reported.
+fn warnings(process: HostProcess) -> List<Text> {
+  screen(process)
+    .lines()
+    .filter(row => row.contains("Not in the files") or row.contains("Readings missing"))
+    .map(row => "{row.trim()}")
+}
+
+test "what's not in the files follows the narrowing, and leaves out a silent town" with scenarios {
+  with_files(() => {
+    scenarios.write_file("Ashby.csv", downpour("rainfall"))
+    scenarios.write_file("Birch.csv", "date,rain\n2027-01-09,0\n")
+    scenarios.write_file("Cole.csv", "date,high,low,rain\n2027-01-09,10,3,0\n")
+    scenarios.write_file("Dell.csv", "date,high,low,rain\n")
+    process = start_showing("Dell.csv Cole.csv Birch.csv Ashby.csv --date 2027-01-09", "all towns")
+    dell = "Readings missing on this day: Dell"
+    expect warnings(process)
+      == ["Not in the files for 2 towns: Ashby (rain), Birch (high, low)", dell]
+
+    process.type_text("r")
+    expect becomes_true(5s, () => warnings(process) == ["Not in the files: Ashby (rain)", dell])
+    process.type_text("c")
+    expect becomes_true(
+      5s,
+      () => warnings(process) == ["Not in the files: Birch (high, low)", dell],
+    )
+    process.type_text("atcole\r")
+    expect becomes_true(5s, () => screen(process).contains("in Cole"))
+    expect warnings(process).is_empty()
   })
 }
