@@ -183,3 +183,39 @@ test "a town goes unnamed only if it has reported today, and all that it measure
   is_complete = reports.has(:until_today) and not reports.has(:until_yesterday)
   expect type_keys(edit app, []).contains("Readings missing on this day: Tarn") != is_complete
 }
+
+test "a measure with no reading today is always warned of, if the list is about it" {
+  today = day("2000-02-01")
+  (key, shown) = each(("a", "high low rain"), ("h", "high low"), ("c", "high low"), ("r", "rain"))
+  var town = Town("Tarn", :metric), never_read = List<Str>()
+  var has_readings = false, is_short_today = false
+  for measure in history.Measure.all {
+    days_on: Int? = each(none, -400, 0, 1)
+    if days_on is some(days) { town.series(measure).put(today + days, 1000) }
+    if days_on is not none { has_readings = true }
+    if not shown.contains(measure.label) { continue }
+    if days_on is none { never_read.push(measure.label) }
+    if days_on != 0 { is_short_today = true }
+  }
+
+  var app = App([Frozen.of(town)], today)
+  screen = type_keys(edit app, [key])
+  expect screen.contains("Tarn") or not is_short_today
+
+  rows = screen.lines().filter(row => row.contains("Not in the files")).map(row => row.trim())
+  if has_readings and not never_read.is_empty() {
+    expect rows == ["Not in the files: Tarn ({never_read.join(", ")})"]
+  } else {
+    expect rows.is_empty()
+  }
+}
+
+test "what's not in the files takes one row, which starts with the count" {
+  var app = with_silent_towns(24, 5)
+  rows = type_keys(edit app, []).lines()
+  at = rows.find_where(row => row.contains("Not in the files")) else panic("there's no such row")
+  expect rows[at].starts_with(
+    " Not in the files for 25 towns: Ashby (high, low), T0xxx (high, rain), "
+  )
+  expect rows[at].trim().ends_with("…") and rows[at + 1].starts_with(" Readings missing")
+}
