@@ -7,7 +7,6 @@ The spec is a brief, so these were decided without the owner.
 - **What is rarity?** It's the number of observed days that a claim stands above, and not the years that it reaches back. So the wettest day in nine years outranks the warmest 9 January in sixty.
 - **Should a file say its units?** `--units` is taken on trust. A rain gauge's file in inches, loaded without it, gives "3.1 mm of rain" for 3.1 inches, and one in NOAA's tenths is ten times too wet. The alternative is to require `--units`, or units in the headings.
 - **Should suspect readings be refused?** These are taken as weather, and can make a false record: a code that's also ordinary weather, such as 99.9 mm, and a last row that's cut short, as from 0.4 to 0. Refusing them would also refuse some good files, such as any with no final line break.
-- **Should it warn of a column that it doesn't know?** One headed `rainfall` is ignored, like NOAA's extra columns, so the town seems not to measure rain and "nothing stands out". The alternative is to warn of each measure that a town never has.
 - **Should a file give its hemisphere?** A station that's never read in January, or never in July, gets no earliest or latest claims, even true ones. An option or a latitude would bring them back.
 
 ## Rules that always hold
@@ -46,4 +45,5 @@ The spec is a brief, so these were decided without the owner.
 - A low above that day's high stops the program, on any date, at whichever of the two was read second. Equal figures are fine.
 - A town's second station id stops the program where it first appears, even in a row with no readings. Spaces around an id don't count, but its case does. An id that stands in for a missing name is still an id.
 - The list counts the towns that lack one of the day's readings, or have none at all, and names as many as fit in three rows. Narrowed to a town, it warns of just that one.
+- Above that, one row names the measures that a town has no reading of on any date, in the order high, low, rain, and is cut if it doesn't fit. It follows the narrowing, where heat and cold both mean high and low. It leaves out a town with no readings at all.
 - The title says when the day isn't today.

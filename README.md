@@ -31,6 +31,7 @@ Each file is a CSV, with its rows in any order.
     2027-01-09,Ashby,13.5,,T
 
 - It needs `date`, and any of `high`, `low` and `rain`. Without `town`, the file's name is the town. NOAA's headings work too: NAME or STATION, TMAX, TMIN and PRCP.
+- Any other column is ignored. A row under the list says what a town has no reading of, as in "Not in the files: Ashby (rain)".
 - Readings are in °C and mm, or with `--units us` in °F and inches, and not in tenths of those.
 - A blank cell, `M`, `NA` or an absent row is missing. A code such as -9999, -99 or 999.9 is refused. `T`, a trace of rain, counts as none.
 - A day whose low is above its high is refused.

@@ -2,7 +2,7 @@
 import text_search
 import ./contests { Topic }
 import ./findings { Finding }
-import ./history { Day, Town }
+import ./history { Day, Measure, Town }
 import ./ranking
 import ./support { Support }
 import ./wording
@@ -34,6 +34,9 @@ pub type App {
 
 // The state of the dialog that chooses a town.
 pub data TownPicker { query: Text = "", selected: Size = 0 }
+
+// The measures that no file has a reading of, for one town.
+pub data Unloaded { town: Text, measures: List<Measure> }
 
 pub fn App.new(take towns: List<Frozen<Town>>, day: Day) -> App {
   ranked = rank(towns, day)
@@ -123,4 +126,23 @@ pub fn App.unreported_towns(self) -> List<Text> {
   @towns
     .filter(town => is_shown(town.name, @town) and town.value.lacks_reading(@day))
     .map(town => town.name)
+}
+
+// Returns what the list would be about if it had been loaded. A town with no readings at all is
+// left to `unreported_towns`.
+pub fn App.unloaded(self) -> List<Unloaded> {
+  var unloaded = List<Unloaded>()
+  for town in @towns {
+    measured = town.value.measured()
+    if measured.is_empty() or not is_shown(town.name, @town) { continue }
+    measures =
+      Measure.all.filter(measure => is_about(@topic, measure) and not measured.has(measure))
+    if not measures.is_empty() { unloaded.push(Unloaded { town: town.name, measures }) }
+  }
+
+  unloaded
+}
+
+fn is_about(topic: Topic?, measure: Measure) -> Bool {
+  topic is none or (topic == Topic.rain) == (measure is :rain)
 }

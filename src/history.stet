@@ -115,9 +115,14 @@ pub fn Town.series(self, measure: Measure) -> edit Series {
   }
 }
 
+// Returns the measures that the town has a reading of, on any day.
+pub fn Town.measured(self) -> List<Measure> {
+  Measure.all.filter(measure => not @series(measure).readings.is_empty())
+}
+
 // Whether the town lacks a reading on `day` of something that it measures, or has none at all.
 pub fn Town.lacks_reading(self, day: Day) -> Bool {
-  measured = Measure.all.filter(measure => not @series(measure).readings.is_empty())
+  measured = @measured()
   measured.is_empty() or measured.any(measure => @series(measure).at(day) is none)
 }
 

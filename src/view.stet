@@ -1,7 +1,7 @@
 // The main screen, and what each key does.
 import extra/term_ui as ui
 import extra/tui { Run, Style }
-import ./app { App, TownPicker }
+import ./app { App, TownPicker, Unloaded }
 import ./contests { Topic }
 import ./findings { Finding }
 import ./history { Day }
@@ -132,17 +132,32 @@ fn claim_list(edit app: App) {
       app.select(selected)
     }
 
+    unloaded_warning(app.unloaded())
     unreported_warning(app.unreported_towns())
   })
 }
 
-// The count comes first, since there may be no room for all the names.
+fn unloaded_warning(towns: [Unloaded]) {
+  if towns.is_empty() { return }
+  entries = towns.map(unloaded => {
+    labels = unloaded.measures.map(measure => measure.label)
+    "{unloaded.town} ({labels.join(", ")})"
+  })
+
+  ui.label(warning("Not in the files", entries), style: styles.warning)
+}
+
 fn unreported_warning(names: [Text]) {
   if names.is_empty() { return }
-  count = if names.size > 1 { " for {names.size.with_commas()} towns" } else { "" }
   ui.column(height: :at_most(3), () => {
-    ui.text("Readings missing on this day{count}: {names.join(", ")}", style: styles.warning)
+    ui.text(warning("Readings missing on this day", names), style: styles.warning)
   })
+}
+
+// The count comes first, since there may be no room for all the towns.
+fn warning(problem: Str, towns: [Text]) -> Text {
+  count = if towns.size > 1 { " for {towns.size.with_commas()} towns" } else { "" }
+  "{problem}{count}: {towns.join(", ")}"
 }
 
 fn claim_cell(finding: Finding, column: Size) {
