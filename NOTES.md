@@ -18,6 +18,7 @@ The spec is a brief, so these were decided without the owner.
 6. The rarest claim comes first.
 7. The sentence that's printed is the one for the claim that I chose.
 8. No claim rests on a day whose low is above its high, or on two station ids, whatever the order of the rows and files.
+9. The sentence on the screen is whole or absent, at any window size.
 
 ## Other rules
 **Comparing**
@@ -44,6 +45,9 @@ The spec is a brief, so these were decided without the owner.
 - Two different readings for one town, day and measure stop the program. Town names are matched whatever their case.
 - A low above that day's high stops the program, on any date, at whichever of the two was read second. Equal figures are fine.
 - A town's second station id stops the program where it first appears, even in a row with no readings. Spaces around an id don't count, but its case does. An id that stands in for a missing name is still an id.
+
+**Screens**
 - The list counts the towns that lack one of the day's readings, or have none at all, and names as many as fit in three rows. Narrowed to a town, it warns of just that one.
 - Above that, one row names the measures that a town has no reading of on any date, in the order high, low, rain, and is cut if it doesn't fit. It follows the narrowing, where heat and cold both mean high and low. It leaves out a town with no readings at all.
+- On both screens, the sentence gets its room before the list, the warnings, the rivals and the key help. If its frame can't fit under the title, "Enlarge the window" takes its place. It's hidden while the town dialog would cover any of it.
 - The title says when the day isn't today.

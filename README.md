@@ -21,7 +21,7 @@ Press `p`, and it prints:
 | `[` `]` | Go to the day before, or the day after |
 | `q` | Quit |
 
-It opens on the latest day that has a reading, or on `--date 2026-07-20`.
+It opens on the latest day that has a reading, or on `--date 2026-07-20`. If the window is too small for the whole sentence, it says "Enlarge the window" instead, and `p` still prints it.
 
 ## Station histories
 Each file is a CSV, with its rows in any order.
@@ -82,4 +82,4 @@ These run on made-up histories in °C and mm, from both hemispheres, that are fu
 - Each headline and sentence is written again from the readings (src/read_aloud.tests).
 - Corrections to each past reading are tried, to see that a claim is dropped just when it follows from another (src/implying.tests).
 
-Drawn rows check that files are joined without losing or moving a reading, and refused at the first row that clashes with another. Drawn keys check that `p` chooses the sentence on the screen. Drawn closures check that no season splits a winter. Examples check the refusals, the thresholds, US units and the screens. One script runs the built program on 24 towns of 150 years. Nothing has been run on a real station's file.
+Drawn rows check that files are joined without losing or moving a reading, and refused at the first row that clashes with another. Drawn keys check that `p` chooses the sentence on the screen. Drawn closures check that no season splits a winter. Examples check the refusals, the thresholds, US units and the screens. Thousands of window sizes check that the sentence is whole or absent. Scripts run the built program on the sample towns in small windows, and on 24 towns of 150 years. Nothing has been run on a real station's file.

@@ -5,6 +5,7 @@ import ./app { App, TownPicker, Unloaded }
 import ./contests { Topic }
 import ./findings { Finding }
 import ./history { Day }
+import ./on_air { OnAir }
 import ./styles
 import ./support_view
 import ./wording
@@ -18,19 +19,42 @@ const claim_columns = [
 
 const topic_keys: [(Char, Topic); 3] = [('h', :heat), ('c', :cold), ('r', :rain)]
 
+const title_rows = 1
+
+// The town dialog has a border, a query and its choices.
+const choice_rows = 8
+const dialog_rows = 2 + 1 + choice_rows
+
 // This runs again after every key, so it changes the state only inside a handler. `today` is the
 // computer's date.
 pub fn show(edit app: App, today: Day) {
+  ui.with_size((columns, rows) => show_in_window(edit app, today, columns, rows))
+}
+
+fn show_in_window(edit app: App, today: Day, columns: Size, rows: Size) {
+  // The title and the sentence get their rows first, and the rest share what's spare. The body
+  // can't fill less than a row, so the key help leaves it one, unless there's only one.
+  sentence = lay_out_sentence(app, columns, rows)
+  spare_rows = max(rows - title_rows - sentence.height(), 0)
+  has_body = spare_rows >= 2
+  body_height: ui.Length = if has_body { :fill } else { :fixed(0) }
+  help_rows = if has_body and app.picker is none { spare_rows - 1 } else { min(spare_rows, 1) }
+
   title_bar(app, today)
   if app.opened is some(support) {
-    sentence_panel(support.finding)
-    app.selected_rival = support_view.show(support.value, app.selected_rival)
+    sentence.show()
+
+    // Unlike a column, this doesn't insist on room for the panels' borders.
+    ui.with_size(height: body_height, (_, _) => {
+      app.selected_rival = support_view.show(support.value, app.selected_rival)
+    })
+
     if ui.is_pressed(:escape, help: "back") or ui.is_pressed(:left) { app.close() }
     print_key(edit app)
   } else {
-    claim_list(edit app)
-    if app.selection() is some(finding) {
-      sentence_panel(finding.value)
+    claim_list(edit app, body_height)
+    sentence.show()
+    if app.selection() is not none {
       if ui.is_pressed(:enter, help: "open") or ui.is_pressed(:right) { app.open() }
       print_key(edit app)
     }
@@ -39,8 +63,17 @@ pub fn show(edit app: App, today: Day) {
   }
 
   if ui.is_pressed(:char('q'), help: "quit") { ui.quit() }
-  ui.key_help()
+  ui.column(height: :at_most(help_rows), () => ui.key_help())
   if app.picker is not none { town_dialog(edit app) }
+}
+
+fn lay_out_sentence(app: App, columns: Size, rows: Size) -> OnAir {
+  finding = app.selection() else return OnAir.blank()
+  sentence = OnAir(wording.sentence(finding.value), columns, rows - title_rows)
+
+  // The dialog is centered, and the sentence has to fit below it, along with a row of key help.
+  is_covered = app.picker is not none and sentence.height() + 1 > (rows - dialog_rows) / 2
+  if is_covered { OnAir.blank() } else { sentence }
 }
 
 fn print_key(edit app: App) {
@@ -101,7 +134,7 @@ fn town_dialog(edit app: App) {
       choices.size,
       picker.selected,
       takes_focus: false,
-      height: :fixed(8),
+      height: :fixed(choice_rows),
       row => { ui.label(choices[row] else "All towns") },
     )
 
@@ -113,9 +146,9 @@ fn town_dialog(edit app: App) {
   })
 }
 
-fn claim_list(edit app: App) {
+fn claim_list(edit app: App, height: ui.Length) {
   listed = app.listed()
-  ui.column(height: :fill, padding: (1, 0), () => {
+  ui.column(height: height, padding: (1, 0), () => {
     narrowing_bar(app)
     ui.separator()
     if listed.is_empty() {
@@ -169,8 +202,4 @@ fn claim_cell(finding: Finding, column: Size) {
     else =>
       ui.label(finding.missing.size.with_noun("day", "days"), style: styles.warning, align: :right)
   }
-}
-
-fn sentence_panel(finding: Finding) {
-  ui.panel("On air", padding: (1, 0), () => ui.text(wording.sentence(finding)))
 }
