@@ -1,14 +1,5 @@
 # Notes
 
-## Open questions
-The spec is a brief, so these were decided without the owner.
-- **What do station histories look like?** They're CSV files with a date, a high, a low and the rain. One bad cell stops the program and names its line, since a guess could end up on air.
-- **Which day is today?** It's the latest day with a reading, up to the computer's date. A sentence gives its date and never says "today", so an old file can't make it false.
-- **What is rarity?** It's the number of observed days that a claim stands above, and not the years that it reaches back. So the wettest day in nine years outranks the warmest 9 January in sixty.
-- **Should a file say its units?** `--units` is taken on trust. A rain gauge's file in inches, loaded without it, gives "3.1 mm of rain" for 3.1 inches, and one in NOAA's tenths is ten times too wet. The alternative is to require `--units`, or units in the headings.
-- **Should suspect readings be refused?** These are taken as weather, and can make a false record: a code that's also ordinary weather, such as 99.9 mm, and a last row that's cut short, as from 0.4 to 0. Refusing them would also refuse some good files, such as any with no final line break.
-- **Should a file give its hemisphere?** A station that's never read in January, or never in July, gets no earliest or latest claims, even true ones. An option or a latitude would bring them back.
-
 ## Rules that always hold
 1. A tie is never called a new record.
 2. A claim that says "since" names the most recent occasion that equaled or exceeded today's.
@@ -22,6 +13,8 @@ The spec is a brief, so these were decided without the owner.
 
 ## Other rules
 **Comparing**
+- The day that's reported on is at first the latest with a reading, up to the computer's date. A sentence gives its date and never says "today", so an old file can't make it false.
+- Rarity counts observed days, and not the years that a claim reaches back. So the wettest day in nine years outranks the warmest 9 January in sixty.
 - A claim is listed only if its rarity is at least 1 in 10. A tied record's rarity is shared among the days that hold it, unless the wait since the last of them is longer. It never counts more days than it beat.
 - Days after the one that's being reported on are ignored.
 - A claim about several days needs a reading for each of its own. Its rivals include runs that overlap it, so a storm isn't claimed again as it passes.
@@ -41,6 +34,7 @@ The spec is a brief, so these were decided without the owner.
 - A rival that didn't reach today "has a gap", and isn't said to fall short, if it's a run of rain or a season that an unobserved day could have lifted. Here, days before the first reading count as unobserved.
 
 **Files**
+- One bad cell stops the program and names its file and line, since a guess could end up on air.
 - A reading has at most three decimal places, and lies within -95 to 65°C, -140 to 150°F, 0 to 2,000 mm or 0 to 80 inches. That refuses a code for "missing" such as -9999. The codes -99°F and 999 mm are refused too, with or without more nines after the point.
 - Two different readings for one town, day and measure stop the program. Town names are matched whatever their case.
 - A low above that day's high stops the program, on any date, at whichever of the two was read second. Equal figures are fine.
