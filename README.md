@@ -38,7 +38,7 @@ Each file is a CSV, with its rows in any order.
 - A town can be spread over several files, such as an archive and this morning's readings.
 - A town with two STATION ids is refused. Rename one to keep them apart, or remove the column to join them. A row with no id joins its town by name.
 
-Three mistakes in a file can't be told from weather, and can make a false claim with no warning:
+It has three limits, each of which can make a false claim with no warning:
 - **The wrong `--units`** is trusted. Without `--units us`, 3.1 inches of rain is read out as "3.1 mm".
 - **99.9 mm** is taken as rain, even if the station means it as a code for "missing".
 - **A last row that's cut short** is trusted if it still reads as a number, as when 0.4 becomes 0.
