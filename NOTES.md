@@ -1,15 +1,23 @@
 # Notes
 
+## Open questions
+- Should a dry spell drop the driest month or year? It does, when the spell has exactly the period's dates: "Longest dry spell on record", from 1 to 30 April, leaves no room for an April as dry. The ticket's only example is the wettest 30 days, but rule 5 asks for this too. `m` lists the April either way.
+- On 28 February 2026, is February 2020 five years back or six? It's "in five years", since the usual rule counts whole years from the day that the rival ended, which was the 29th. That understates it by a day short of a year.
+
 ## Rules that always hold
+They cover every kind of claim, with `m` on or off.
+
 1. A tie is never called a new record.
 2. A claim that says "since" names the most recent occasion that equaled or exceeded today's.
 3. A claim that reaches across missing readings says so.
 4. A missing day never extends a streak.
-5. No claim is listed beside a stronger one that implies it, and no claim is dropped without one.
+5. No claim is listed beside a stronger one that implies it, and no claim is dropped without one that's listed.
 6. The rarest claim comes first.
 7. The sentence that's printed is the one for the claim that I chose.
 8. No claim rests on a day whose low is above its high, or on two station ids, whatever the order of the rows and files.
 9. The sentence on the screen is whole or absent, at any window size.
+10. No warmest, coldest or driest month or year, or start to one, reaches across a nearly whole period that did as well on its observed days.
+11. A claim about a month or a year never drops or changes another kind of claim.
 
 ## Other rules
 **Comparing**
@@ -25,11 +33,20 @@
 - "Earliest" is claimed only in a season's first half, and "latest" only in its second. Either has to beat a season that was observed, and the same calendar date is a tie.
 - "In nine years" is rounded down. Under two years, the claim gives only the date.
 
+**Months and years**
+- A period runs from the first day of the month or the year to the day on the screen, and is compared with the same dates in every earlier year. On the last day of February, every year's period runs to the end of February. 28 February in a leap year is still a "start to February".
+- The month counts from its 7th day, and the year from 1 February. Each is a "start to" until its last day.
+- Rain is the period's total. Temperature is the mean of all its highs and lows, compared exactly and shown to the nearest hundredth. For that, a day that lacks either reading is missing, and the readings go back to the first day with both.
+- Today's period needs every day's reading. A past period that lacks a day is a rival only of a wettest claim, when its observed rain is enough, and is shown only under a wettest claim. If it began before the first reading, its dates are given from that reading on, as a run's are.
+- A past period is nearly whole if it lacks some of its days, but at most a tenth. Days before the first reading count toward the tenth, though they aren't gaps. A tied record reaches across every earlier period, so a nearly whole one withholds it even from before the tie.
+- For rarity, a fully observed period counts as one day under a "start to", and as its own number of days under a whole month or year. Any other counts for nothing.
+
 **Gaps and implied claims**
 - A record, or a tied one, reaches back to the town's first reading of that measure. Days before that aren't gaps.
 - A gap counts only if the claim compares that day. A missing July day is no gap in the warmest January day.
 - One claim implies another if it says that today beat every day that the other does, by the same measure. A record is dropped only for another record, and a tie only for another tie. The wettest three days don't imply the wettest day.
 - A season's claim can imply one about the coldest night or the warmest day, but is never dropped itself. The latest frost says that none followed its rival that season, and the earliest says nothing of the rest of its rival's season.
+- A month's or a year's claim is dropped only for one over the same dates: the wettest for the wettest seven or 30 days, and the driest for a dry spell. A dry spell that takes in 29 February drops nothing, since other years' periods are a day shorter. Runs of warm or cold days go by their highs, so they drop no mean.
 - An open claim shows the rival that it names, the five closest since then and the five strongest before, leaving out any that overlap.
 - A rival that didn't reach today "has a gap", and isn't said to fall short, if it's a run of rain or a season that an unobserved day could have lifted. Here, days before the first reading count as unobserved.
 
@@ -41,6 +58,8 @@
 - A town's second station id stops the program where it first appears, even in a row with no readings. Spaces around an id don't count, but its case does. An id that stands in for a missing name is still an id.
 
 **Screens**
+- `m`, on the list, narrows to the claims about months and years, and the row above the list says so. It combines with the town and the topic, and stays on until it's pressed again. While it's on, no claim is dropped for one that it hides.
+- An open month or year lists every day of the selected period, with its rain or the mean of its high and low.
 - The list counts the towns that lack one of the day's readings, or have none at all, and names as many as fit in three rows. Narrowed to a town, it warns of just that one.
 - Above that, one row names the measures that a town has no reading of on any date, in the order high, low, rain, and is cut if it doesn't fit. It follows the narrowing, where heat and cold both mean high and low. It leaves out a town with no readings at all.
 - On both screens, the sentence gets its room before the list, the warnings, the rivals and the key help. If its frame can't fit under the title, "Enlarge the window" takes its place. It's hidden while the town dialog would cover any of it.
