@@ -1,7 +1,7 @@
 // The superlatives that the program looks for.
 import ./conditions { Condition }
 import ./extremes { Extreme, Scope, Span }
-import ./history { Day, Measure, Series, Town }
+import ./history { Day, Gauge, Town }
 import ./seasons { Race }
 import ./standing { Lineup, Occasion }
 import ./streaks
@@ -34,11 +34,11 @@ pub spec fn Contest.stays_in_scope(self) -> Bool {
   if self is :extreme(_, span, scope) { span == 1 or scope is :all_year } else { true }
 }
 
-pub fn Contest.measure(self) -> Measure {
+pub fn Contest.gauge(self) -> Gauge {
   match self {
-    :extreme(extreme, _, _) => extreme.measure
-    :streak(condition) => condition.measure
-    :season(race) => race.condition.measure
+    :extreme(extreme, _, _) => :only(extreme.measure)
+    :streak(condition) => :only(condition.measure)
+    :season(race) => :only(race.condition.measure)
   }
 }
 
@@ -121,7 +121,7 @@ pub spec fn Contest.is_more_recent(self, day: Day, occasion: Occasion) -> Bool {
 // Whether `past` really happened before today, and its score says truly how the two compare.
 pub spec fn Contest.is_rival(self, town: Town, past: Occasion, today: Occasion) -> Bool {
   @is_real(town, past)
-    and town.series(@measure()).first <= past.last < today.last
+    and town.first_day(@gauge()) <= past.last < today.last
     and today.score is some(score)
     and past.reaches(score) == @is_reached(town, past.last, today)
     and past.exceeds(score) == @is_exceeded(town, past.last, today)
@@ -149,7 +149,7 @@ pub fn Contest.lineup(self, town: Town, today: Day) -> Lineup? {
 
   // None that did as well as today is left out.
   claim if result is some(found) {
-    every day in town.series(@measure()).first..today {
+    every day in town.first_day(@gauge())..today {
       if @is_reached(town, day, found.today) {
         any past in found.earlier { past.reaches(found.score) and not @is_more_recent(day, past) }
       }
@@ -157,16 +157,16 @@ pub fn Contest.lineup(self, town: Town, today: Day) -> Lineup? {
   }
 
   claim if result is some(found) {
-    every day in town.series(@measure()).first..today {
+    every day in town.first_day(@gauge())..today {
       if @is_exceeded(town, day, found.today) {
         any past in found.earlier { past.exceeds(found.score) }
       }
     }
   }
 
-  series = town.series(@measure())
   match self {
-    :extreme(extreme, span, scope) => extremes.lineup(series, extreme, span, scope, today)
+    :extreme(extreme, span, scope) =>
+      extremes.lineup(town.series(extreme.measure), extreme, span, scope, today)
     :streak(condition) => streaks.lineup(town, condition, today)
     :season(race) => race.lineup(town, today)
   }

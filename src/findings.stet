@@ -1,7 +1,7 @@
 // Finds what's true of a town's day. The screen calls a finding a claim.
 import ./contests { Contest }
 import ./extremes
-import ./history { Day, Series, Town, days_where }
+import ./history { Day, Town, days_where }
 import ./standing { Occasion, Standing, judge, rarity }
 
 // Anything commoner than one day in this many isn't worth saying.
@@ -32,16 +32,19 @@ pub type Finding {
   }
   // It says "since" only if today isn't a record, or a tied one.
   claim if @standing is :since(_) {
-    any day in @series().first..@today.last { @contest.is_exceeded(@town.value, day, @today) }
+    any day in @first_day()..@today.last { @contest.is_exceeded(@town.value, day, @today) }
   }
   // It lists each missing day that it reaches across, once, and no other day.
-  claim @missing == missing_days(@series(), @contest, @reach(), @today.last)
+  claim @missing == missing_days(@town.value, @contest, @reach(), @today.last)
 
-pub fn Finding.series(self) -> read Series { @town.value.series(@contest.measure()) }
+// Returns the day that its readings go back to.
+pub fn Finding.first_day(self) -> Day { @town.value.first_day(@contest.gauge()) }
+
+pub fn Finding.reading(self, day: Int) -> Int? { @town.value.reading(@contest.gauge(), day) }
 
 // Whether all that it says of the days before today would be true, if these were the readings.
 pub spec fn Finding.stands_in(self, town: Town) -> Bool {
-  every day in @series().first..@today.last { not @is_refuted(town, day) }
+  every day in @first_day()..@today.last { not @is_refuted(town, day) }
 }
 
 pub spec fn Finding.is_refuted(self, town: Town, day: Day) -> Bool {
@@ -56,18 +59,19 @@ pub spec fn Finding.is_refuted(self, town: Town, day: Day) -> Bool {
 
 // The first day that it reaches across.
 pub spec fn Finding.reach(self) -> Day {
-  if @standing is :since(rival) { rival.first } else { @series().first }
+  if @standing is :since(rival) { rival.first } else { @first_day() }
 }
 
 // The days from `first` up to today that bear on the contest and have no reading.
-pub spec fn missing_days(series: Series, contest: Contest, first: Day, today: Day) -> List<Int> {
+pub spec fn missing_days(town: Town, contest: Contest, first: Day, today: Day) -> List<Int> {
   claim every day in first..today {
-    if series.at(day) is none and contest.covers(day, today) { result.has(day) }
+    if town.reading(contest.gauge(), day) is none and contest.covers(day, today) { result.has(day) }
   } by {
     prove range_list(first, today)[day - first] == day
   }
 
-  range_list(first, today).filter(day => series.at(day) is none and contest.covers(day, today))
+  range_list(first, today)
+    .filter(day => town.reading(contest.gauge(), day) is none and contest.covers(day, today))
 }
 
 // Returns a finding for each contest in which the day did well enough to mention.
@@ -88,13 +92,13 @@ pub fn assess(town: Frozen<Town>, contest: Contest, today: Day) -> Finding? {
   lineup = try contest.lineup(town.value, today)
   standing = judge(lineup.earlier, lineup.score)
 
-  prove every day in town.value.series(contest.measure()).first..today {
+  prove every day in town.value.first_day(contest.gauge())..today {
     if contest.is_reached(town.value, day, lineup.today) {
       standing.rival() is some(rival) and not contest.is_more_recent(day, rival)
     }
   }
 
-  prove every day in town.value.series(contest.measure()).first..today {
+  prove every day in town.value.first_day(contest.gauge())..today {
     if contest.is_exceeded(town.value, day, lineup.today) { standing is :since(_) }
   }
 
@@ -104,20 +108,22 @@ pub fn assess(town: Frozen<Town>, contest: Contest, today: Day) -> Finding? {
   if one_in < min_rarity { return none }
 
   // A record, even a tied one, says something about every day back to the first.
-  series = town.value.series(contest.measure())
-  start = if standing is :since(rival) { rival.first } else { series.first }
-  missing = days_where(start, today, day => series.at(day) is none and contest.covers(day, today))
-  prove missing == missing_days(series, contest, start, today)
+  gauge = contest.gauge()
+  start = if standing is :since(rival) { rival.first } else { town.value.first_day(gauge) }
+  missing = days_where(
+    start,
+    today,
+    day => town.value.reading(gauge, day) is none and contest.covers(day, today),
+  )
+  prove missing == missing_days(town.value, contest, start, today)
   Finding { town, contest, today: lineup.today, standing, rarity: one_in, missing }
 }
 
 // Whether `filled` differs from the finding's town only on missing days that it doesn't list.
 spec fn Finding.is_filled_in(self, filled: Town) -> Bool {
   filled.units == @town.units and every day: Int {
-    filled.series(@contest.measure()).at(day) == @series().at(day)
-      or (@series().at(day) is none
-        and @series().first <= day < @today.last
-        and not @missing.has(day))
+    filled.reading(@contest.gauge(), day) == @reading(day)
+      or (@reading(day) is none and @first_day() <= day < @today.last and not @missing.has(day))
   }
 }
 
@@ -128,7 +134,7 @@ pub proof fn only_listed_gaps_can_refute(finding: Finding, filled: Town) {
 
   claim finding.stands_in(filled)
 
-  prove every day in finding.series().first..finding.today.last {
+  prove every day in finding.first_day()..finding.today.last {
     not finding.is_refuted(filled, day)
   } by {
     filling_in_leaves_the_day(finding, filled, day)
@@ -137,15 +143,17 @@ pub proof fn only_listed_gaps_can_refute(finding: Finding, filled: Town) {
 
 proof fn filling_in_leaves_the_day(finding: Finding, filled: Town, day: Day) {
   require finding.contest.stays_in_scope()
-  require finding.is_filled_in(filled), finding.series().first <= day < finding.today.last
+  require finding.is_filled_in(filled), finding.first_day() <= day < finding.today.last
 
   claim not finding.is_refuted(filled, day)
 
   (town, today) = (finding.town.value, finding.today.last)
-  (series, other) = (finding.series(), filled.series(finding.contest.measure()))
+  gauge = finding.contest.gauge()
   prove not finding.is_refuted(town, day)
   prove every compared in finding.reach()..today {
-    if finding.contest.covers(compared, today) { other.at(compared) == series.at(compared) }
+    if finding.contest.covers(compared, today) {
+      filled.reading(gauge, compared) == town.reading(gauge, compared)
+    }
   }
 
   is_compared = if finding.standing is :since(rival) {
@@ -158,6 +166,7 @@ proof fn filling_in_leaves_the_day(finding: Finding, filled: Town, day: Day) {
     prove day >= finding.reach()
     match finding.contest {
       :extreme(extreme, span, scope) => if scope.covers(day, today) {
+        (series, other) = (town.series(extreme.measure), filled.series(extreme.measure))
         extremes.same_readings_score_alike(series, other, extreme, span, today)
         extremes.same_readings_score_alike(series, other, extreme, span, day)
       }

@@ -1,4 +1,4 @@
-import ./fixtures { ashby, day }
+import ./fixtures { ashby, day, measure_of }
 
 const warmest_day: Contest = :extreme(:warm_day, 1, :all_year)
 const warmest_three_days: Contest = :extreme(:warm_day, 3, :all_year)
@@ -6,7 +6,7 @@ const wettest_three_days: Contest = :extreme(:wet, 3, :all_year)
 
 // Returns the standing, with the rival's last day and the count of missing days.
 fn outcome(contest: Contest, changes: [Str], today: Str = "2010-01-09") -> Text {
-  town = ashby(contest.measure(), "0", today, changes)
+  town = ashby(measure_of(contest), "0", today, changes)
   found = assess(town, contest, day(today)) else return "nothing"
   verdict = match found.standing {
     :record => "record"

@@ -1,10 +1,16 @@
 // Builds station histories for the tests.
 import time
+import ./contests { Contest }
 import ./history { Day, Measure, Town }
 import ./station_files { Archive }
 
 pub fn day(date: Str) -> Day {
   (time.Date.parse(date) else panic("that's a date")).day_number()
+}
+
+pub fn measure_of(contest: Contest) -> Measure {
+  :only(measure) = contest.gauge() else panic("it's judged by one measure")
+  measure
 }
 
 // Returns a town, Ashby, with the reading `usual` on every day from 1 January 2000 to `last`, apart

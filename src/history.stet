@@ -16,6 +16,9 @@ pub table Measure | label: Str {
   rain            | "rain"
 }
 
+// What a contest is judged by: one measure, or each day's high and low together.
+pub type Gauge = only(Measure) | high_and_low
+
 pub table Units | degrees: Str | depth: Str {
   metric        | "°C"         | "mm"
   us            | "°F"         | "in"
@@ -115,6 +118,38 @@ pub fn Town.series(self, measure: Measure) -> edit Series {
   }
 }
 
+// Returns none if the day is missing. A high and a low are added, which keeps their mean exact, and
+// a day that lacks either is missing.
+pub fn Town.reading(self, gauge: Gauge, day: Int) -> Int? {
+  match gauge {
+    :only(measure) => Int(try @series(measure).at(day))
+    :high_and_low => (try @highs.at(day)) + (try @lows.at(day))
+  }
+}
+
+// Returns the day that the readings go back to. It means nothing if there are none.
+pub fn Town.first_day(self, gauge: Gauge) -> Day {
+  match gauge {
+    :only(measure) => @series(measure).first
+    :high_and_low => @first_day_with_both()
+  }
+}
+
+fn Town.first_day_with_both(self) -> Day {
+  claim every day: Day {
+    if @reading(:high_and_low, day) is not none {
+      result <= day and @reading(:high_and_low, result) is not none
+    }
+  }
+
+  start = max(@highs.first, @lows.first)
+  for day in start..@highs.first + @highs.readings.size {
+    if @reading(:high_and_low, day) is not none { return day }
+  }
+
+  start
+}
+
 // Returns the measures that the town has a reading of, on any day.
 pub fn Town.measured(self) -> List<Measure> {
   Measure.all.filter(measure => not @series(measure).readings.is_empty())
@@ -145,4 +180,12 @@ test "a series keeps each reading on its day, in whatever order they come" (
   for day in -1..=256 { expect series.at(day) == model.get(day) }
   expect series.first == (model.keys().min() else 0)
   expect series.latest_day(100) == model.keys().filter(day => day <= 100).max()
+}
+
+test "highs and lows together go back to the first day that has both" {
+  var town = Town("Ashby", :metric)
+  for day in [1, 3, 5, 6] { town.highs.put(day, 10_000) }
+  for day in [2, 4, 5, 7] { town.lows.put(day, -3001) }
+  expect town.first_day(:high_and_low) == 5 and town.first_day(:only(:low)) == 2
+  expect [4, 5, 6].map(day => town.reading(:high_and_low, day)) == [none, 6999, none]
 }

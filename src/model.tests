@@ -209,8 +209,8 @@ fn actual_verdict(town: Frozen<Town>, contest: Contest, today: Date) -> Verdict?
 fn compare_with_model(seed: u64) -> List<Text> {
   Sample { measure, log, town } = made_up.sample(seed)
   var kinds = List<Text>()
-  entered =
-    contests.all(town.value, log.today.day_number()).filter(contest => contest.measure() == measure)
+  entered = contests.all(town.value, log.today.day_number())
+    .filter(contest => contest.gauge() == :only(measure))
   wanted = expected_contests(log, measure)
   expect entered.size == wanted.size and wanted.all(contest => entered.has(contest))
   for contest in wanted {

@@ -121,15 +121,15 @@ fn speaks_for(strong: Contest, weak: Contest) -> Bool {
 }
 
 fn covers_all(strong: Finding, weak: Finding) -> Bool {
-  every day in weak.series().first..weak.today.last { not covers(weak, day) or covers(strong, day) }
+  every day in weak.first_day()..weak.today.last { not covers(weak, day) or covers(strong, day) }
 }
 
 fn beats_all(strong: Finding, weak: Finding) -> Bool {
-  every day in weak.series().first..weak.today.last { not beats(weak, day) or beats(strong, day) }
+  every day in weak.first_day()..weak.today.last { not beats(weak, day) or beats(strong, day) }
 }
 
 fn covers(finding: Finding, day: Day) -> Bool {
-  finding.series().first <= day < finding.today.last
+  finding.first_day() <= day < finding.today.last
     and finding.contest.covers(day, finding.today.last)
 }
 
@@ -154,10 +154,8 @@ pub proof fn what_is_implied_follows(strong: Finding, weak: Finding, other: Town
 
   claim if strong.stands_in(other) { weak.stands_in(other) }
 
-  prove every day in weak.series().first..weak.today.last {
-    if weak.is_refuted(other, day) {
-      strong.series().first <= day and strong.is_refuted(other, day)
-    }
+  prove every day in weak.first_day()..weak.today.last {
+    if weak.is_refuted(other, day) { strong.first_day() <= day and strong.is_refuted(other, day) }
   } by {
     refuting_one_refutes_the_other(strong, weak, other, day)
   }
@@ -167,9 +165,9 @@ proof fn refuting_one_refutes_the_other(strong: Finding, weak: Finding, other: T
   require strong.town == weak.town and strong.today.last == weak.today.last
   require implies(strong, weak)
   require if strong.contest is :season(race) { race.condition.holds(other, strong.today.last) }
-  require weak.series().first <= day < weak.today.last, weak.is_refuted(other, day)
+  require weak.first_day() <= day < weak.today.last, weak.is_refuted(other, day)
 
-  claim strong.series().first <= day and strong.is_refuted(other, day)
+  claim strong.first_day() <= day and strong.is_refuted(other, day)
 
   prove if beats(weak, day) { beats(strong, day) }
   prove covers(strong, day)

@@ -1,7 +1,7 @@
 // The screen that a claim opens into: its rivals, each rival's days, and its gaps.
 import extra/term_ui as ui
 import ./findings { Finding }
-import ./history { Day, Series }
+import ./history { Day }
 import ./standing { Occasion }
 import ./styles
 import ./support { Gap, Rival, Support }
@@ -79,12 +79,12 @@ fn gaps_panel(gaps: [Gap]) {
 }
 
 fn days_panel(finding: Finding, occasion: Occasion) {
-  series = finding.series()
-  first = max(occasion.first - context_days, series.first)
+  first = max(occasion.first - context_days, finding.first_day())
   last = min(occasion.last + context_days, finding.today.last)
+  label = if finding.contest.gauge() is :only(measure) { measure.label } else { "mean" }
 
   // Each rival has a component of its own, so that its days start at the top.
-  ui.panel("Daily {finding.contest.measure().label}", width: :fill, height: :fill, () => {
+  ui.panel("Daily {label}", width: :fill, height: :fill, () => {
     ui.component("{occasion.last}", () => {
       ui.scroll_list("days", last - first + 1, row => {
         day_row(finding, first + row, is_inside: occasion.first <= first + row <= occasion.last)
@@ -97,9 +97,9 @@ fn day_row(finding: Finding, day: Day, is_inside: Bool) {
   ui.row(padding: (1, 0), () => {
     style = if is_inside { styles.of_topic(finding.contest.topic()) } else { styles.muted }
     ui.label(wording.short_range(day, day).pad_start(11), style: style, width: :fill)
-    if finding.series().at(day) is some(reading) {
+    if finding.reading(day) is some(reading) {
       ui.label(
-        wording.quantity(reading, finding.contest.measure(), finding.town.units),
+        wording.daily_figure(reading, finding.contest.gauge(), finding.town.units),
         style: style,
       )
     } else {

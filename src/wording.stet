@@ -4,7 +4,7 @@ import ./conditions { Condition, hot_threshold }
 import ./contests { Contest }
 import ./extremes { Extreme }
 import ./findings { Finding, missing_days }
-import ./history { Day, Measure, Thousandths, Units, date_of }
+import ./history { Day, Gauge, Measure, Thousandths, Units, date_of }
 import ./standing { Occasion }
 
 const small_numbers: [Str; 10] = [
@@ -41,7 +41,7 @@ pub fn headline(finding: Finding) -> Text {
 pub fn sentence(finding: Finding) -> Text {
   spec name = superlative(finding)
   spec gap_count =
-    missing_days(finding.series(), finding.contest, finding.reach(), finding.today.last).size
+    missing_days(finding.town.value, finding.contest, finding.reach(), finding.today.last).size
   spec ending = if gap_count == 0 {
     "."
   } else {
@@ -82,7 +82,7 @@ fn opening(finding: Finding) -> Text {
 }
 
 fn extent(finding: Finding) -> Text {
-  start = date_of(finding.series().first)
+  start = date_of(finding.first_day())
   "in readings that go back to {month_name(start)} {start.year}"
 }
 
@@ -165,25 +165,24 @@ fn hot_day(units: Units) -> Text { quantity(hot_threshold(units), :high, units) 
 // Says what the town had today, as in "a high of 15.2°C".
 fn evidence(finding: Finding) -> Text {
   figure = amount(finding, finding.today)
-  measure = finding.contest.measure()
   match finding.contest {
     :streak(:hot) => "{figure} in a row at {hot_day(finding.town.units)} or more"
     :streak(:frost) => "{figure} in a row with a frost"
     :streak(:dry) => "{figure} in a row with no measurable rain"
     :streak(:wet) => "{figure} in a row with rain"
     :extreme(:wet, _, _) => "{figure} of rain"
-    :extreme(_, span, _) if span > 1 => "{measure.label}s averaging {figure}"
-    :extreme(..) | :season(_) => "a {measure.label} of {figure}"
+    :extreme(extreme, span, _) if span > 1 => "{extreme.measure.label}s averaging {figure}"
+    :extreme(extreme, _, _) => "a {extreme.measure.label} of {figure}"
+    :season(race) => "a {race.condition.measure.label} of {figure}"
   }
 }
 
 // Returns an occasion's figure, such as "61.2 mm" or "12 days". It has to have a score.
 pub fn amount(finding: Finding, occasion: Occasion) -> Text {
-  spec series = finding.series()
   spec day_count = occasion.last - occasion.first + 1
-  spec total = range_list(occasion.first, occasion.last + 1).sum(day => series.at(day) else 0)
+  spec total = range_list(occasion.first, occasion.last + 1).sum(day => finding.reading(day) else 0)
   spec is_real =
-    finding.contest.is_real(finding.town.value, occasion) and series.first <= occasion.last
+    finding.contest.is_real(finding.town.value, occasion) and finding.first_day() <= occasion.last
 
   // The figure is what was read on the occasion's own days.
   claim if is_real {
@@ -195,28 +194,36 @@ pub fn amount(finding: Finding, occasion: Occasion) -> Text {
           + if occasion.is_partial { " or more" } else { "" }
       :extreme(..) | :season(_) => result == quantity(
         if day_count == 1 { total } else { mean(total, day_count) },
-        finding.contest.measure(),
+        :high,
         finding.town.units,
       )
     }
   }
 
   score = occasion.score else panic("only an occasion with a score is put into words")
-  (measure, units) = (finding.contest.measure(), finding.town.units)
+  units = finding.town.units
   prove if is_real and finding.contest is :extreme(extreme, span, _) {
     total == extreme.sign * score and (extreme is :wet or day_count == span)
   }
 
   match finding.contest {
-    :extreme(:wet, _, _) if occasion.is_partial => "{quantity(score, measure, units)} or more"
-    :extreme(:wet, _, _) => quantity(score, measure, units)
-    :extreme(extreme, 1, _) => quantity(extreme.sign * score, measure, units)
-    :extreme(extreme, span, _) => quantity(mean(extreme.sign * score, span), measure, units)
+    :extreme(:wet, _, _) if occasion.is_partial => "{quantity(score, :rain, units)} or more"
+    :extreme(:wet, _, _) => quantity(score, :rain, units)
+    :extreme(extreme, 1, _) => quantity(extreme.sign * score, extreme.measure, units)
+    :extreme(extreme, span, _) => quantity(mean(extreme.sign * score, span), extreme.measure, units)
     :streak(_) => score.with_noun("day", "days")
-    :season(_) => {
-      reading = finding.series().at(occasion.last) else panic("a frost or a hot day was observed")
-      quantity(reading, measure, units)
+    :season(race) => {
+      reading = finding.reading(occasion.last) else panic("a frost or a hot day was observed")
+      quantity(reading, race.condition.measure, units)
     }
+  }
+}
+
+// Returns one day's figure, from what `Town.reading` gave for it.
+pub fn daily_figure(reading: Int, gauge: Gauge, units: Units) -> Text {
+  match gauge {
+    :only(measure) => quantity(reading, measure, units)
+    :high_and_low => quantity(mean(reading, 2), :high, units)
   }
 }
 

@@ -1,4 +1,4 @@
-import ./fixtures { ashby, day }
+import ./fixtures { ashby, day, measure_of }
 import ./seasons { Race }
 
 const earliest_frost: Contest =
@@ -6,7 +6,7 @@ const earliest_frost: Contest =
 
 // Returns the headline and the sentence for 9 October 2019, in a town that usually reads 1.
 fn words(contest: Contest, changes: [Str]) -> (Text, Text) {
-  town = ashby(contest.measure(), "1", "2019-10-09", changes)
+  town = ashby(measure_of(contest), "1", "2019-10-09", changes)
   found = findings.assess(town, contest, day("2019-10-09")) else panic("there's a finding")
   (headline(found), sentence(found))
 }
@@ -94,4 +94,10 @@ test "a town in US units has its figures in °F and inches" {
   extent = "on record, in readings that go back to January 2000."
   expect sentences.has("On 9 April 2019, Reno had a high of 90.5°F, its earliest 90°F day {extent}")
   expect sentences.has("On 9 April 2019, Reno had 1.25 in of rain, its wettest day {extent}")
+}
+
+test "a day's high and low are shown as their mean, to the nearest hundredth" {
+  expect daily_figure(10_300 + 2000, :high_and_low, :metric) == "6.15°C"
+  expect daily_figure(1 - 2012, :high_and_low, :us) == "-1.01°F"
+  expect daily_figure(1, :only(:rain), :us) == "0.001 in"
 }
