@@ -1,0 +1,78 @@
+// The months and years that a claim can be about. A period is known by its last day.
+import time { Date }
+import ./history { Day, date_of }
+
+pub type Period = month | year
+
+// Whether enough of the period has gone by to claim anything.
+pub fn Period.is_under_way(self, today: Day) -> Bool {
+  match self {
+    :month => date_of(today).day >= 7
+    :year => date_of(today).month >= 2
+  }
+}
+
+// Whether it's the whole month or year, and not just a start to it.
+pub fn Period.is_finished(self, today: Day) -> Bool {
+  date = date_of(today)
+  ends_its_month(date) and (self is :month or date.month == 12)
+}
+
+pub fn Period.start(self, last: Day) -> Day {
+  claim date_of(result).year == date_of(last).year and date_of(result).day == 1
+  claim date_of(result).month == if self is :month { date_of(last).month } else { 1 }
+  claim 0 <= last - result < 366
+
+  date = date_of(last)
+  Date { year: date.year, month: if self is :month { date.month } else { 1 }, day: 1 }.day_number()
+}
+
+// Returns its number of days.
+pub fn Period.length(self, last: Day) -> Int { last - @start(last) + 1 }
+
+// Whether `day` is in its own year's period.
+pub fn Period.covers(self, day: Day, today: Day) -> Bool {
+  last = end_in(date_of(day).year, today)
+  @start(last) <= day <= last
+}
+
+// Whether `day` ends its own year's period.
+pub fn is_end(day: Day, today: Day) -> Bool {
+  spec date = date_of(day)
+  spec now = date_of(today)
+
+  // It's today's date, except that February's last day goes with February's last day.
+  claim result
+    == (date.month == now.month
+      and if now.month == 2 and ends_its_month(now) {
+        ends_its_month(date)
+      } else {
+        date.day == now.day
+      })
+
+  day == end_in(date_of(day).year, today)
+}
+
+// Returns the last day of each earlier period that ended on `first` or later, oldest first.
+pub fn earlier_ends(first: Day, today: Day) -> List<Day> {
+  claim every day in result { first <= day < today and is_end(day, today) }
+  claim every day in first..today {
+    if is_end(day, today) { result.has(day) }
+  }
+
+  var ends = List<Day>()
+  for year in date_of(first).year..date_of(today).year {
+    last = end_in(year, today)
+    if last >= first { ends.push(last) }
+  }
+
+  ends
+}
+
+fn end_in(year: time.Year, today: Day) -> Day {
+  now = date_of(today)
+  day = if ends_its_month(now) { time.days_in_month(year, now.month) } else { now.day }
+  Date { year, month: now.month, day }.day_number()
+}
+
+fn ends_its_month(date: Date) -> Bool { date.day == time.days_in_month(date.year, date.month) }
