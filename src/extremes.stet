@@ -11,7 +11,7 @@ pub table Extreme | measure: Measure | sign: Sign {
   wet             | :rain            | 1
 }
 
-type Sign = Int where it == 1 or it == -1
+pub type Sign = Int where it == 1 or it == -1
 
 // How many days in a row are taken together.
 pub type Span = Int where 1 <= it <= 30

@@ -29,3 +29,28 @@ pub fn ashby(measure: Measure, usual: Str, last: Str, changes: [Str]) -> Frozen<
   archive.add_file(text, "Ashby")
   Frozen.of(archive.into_towns()[0])
 }
+
+// Returns a file in which each day from 1 January 2015 to `last` has a high of 10, a low of 2 and
+// 1 mm of rain, apart from the `changes`. Each is a measure, and then a change as for `ashby`.
+pub fn steady_file(last: Str, changes: [Str]) -> Text {
+  var rows = Map<Day, List<Str>>()
+  for each_day in day("2015-01-01")..=day(last) { rows[each_day] = ["10", "2", "1"] }
+  for change in changes {
+    (label, some(rest)) = change.cut(' ') else panic("a change has dates")
+    measure = Measure.from_name(label) else panic("that's a measure")
+    (dates, reading) = rest.cut(' ')
+    (from, to) = dates.cut_text("..")
+    for each_day in day(from)..=day(to else from) { rows[each_day][Int(measure)] = reading else "" }
+  }
+
+  var text = "date,high,low,rain\n"
+  for each_day, cells in rows { text.add("{history.date_of(each_day)},{cells.join(",")}\n") }
+  text
+}
+
+// Returns Ashby, as it's read from that file.
+pub fn steady(last: Str, changes: [Str]) -> Frozen<Town> {
+  var archive = Archive(:metric)
+  archive.add_file(steady_file(last, changes), "Ashby")
+  Frozen.of(archive.into_towns()[0])
+}
