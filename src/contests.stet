@@ -1,12 +1,18 @@
 // The superlatives that the program looks for.
+import ./calendar { Period }
 import ./conditions { Condition }
 import ./extremes { Extreme, Scope, Span }
 import ./history { Day, Gauge, Town }
+import ./periods { Quality }
 import ./seasons { Race }
 import ./standing { Lineup, Occasion }
 import ./streaks
 
-pub type Contest = extreme(Extreme, Span, Scope) | streak(Condition) | season(Race)
+pub type Contest =
+  | extreme(Extreme, Span, Scope)
+  | streak(Condition)
+  | season(Race)
+  | period(Quality, Period)
 
 pub type Topic = heat | cold | rain
 
@@ -39,6 +45,7 @@ pub fn Contest.gauge(self) -> Gauge {
     :extreme(extreme, _, _) => :only(extreme.measure)
     :streak(condition) => :only(condition.measure)
     :season(race) => :only(race.condition.measure)
+    :period(quality, _) => quality.gauge
   }
 }
 
@@ -49,6 +56,9 @@ pub fn Contest.topic(self) -> Topic {
     :extreme(:wet, _, _) => :rain
     :streak(condition) => topic_of(condition)
     :season(race) => topic_of(race.condition)
+    :period(:warmest, _) => :heat
+    :period(:coldest, _) => :cold
+    :period(:wettest | :driest, _) => :rain
   }
 }
 
@@ -64,6 +74,7 @@ pub fn Contest.covers(self, day: Day, today: Day) -> Bool {
     :extreme(_, _, scope) => scope.covers(day, today)
     :streak(_) => true
     :season(race) => race.covers(day, today)
+    :period(_, period) => period.covers(day, today)
   }
 }
 
@@ -78,6 +89,7 @@ pub spec fn Contest.is_real(self, town: Town, occasion: Occasion) -> Bool {
     :season(race) => occasion.first == occasion.last
       and occasion.score == race.score(occasion.last)
       and race.condition.holds(town, occasion.last)
+    :period(quality, period) => periods.is_real(town, quality, period, occasion)
   }
 }
 
@@ -91,6 +103,8 @@ pub spec fn Contest.is_reached(self, town: Town, day: Day, today: Occasion) -> B
     :streak(condition) =>
       streaks.holds_throughout(town, condition, day - (today.last - today.first), day)
     :season(race) => race.condition.holds(town, day) and not race.outdoes(today.last, day)
+    :period(quality, period) => periods.can_rival(town, quality, period, day, today.last)
+      and periods.lead(town, quality, period, day, today.last) >= 0
   }
 }
 
@@ -104,6 +118,8 @@ pub spec fn Contest.is_exceeded(self, town: Town, day: Day, today: Occasion) -> 
     :streak(condition) =>
       streaks.holds_throughout(town, condition, day - (today.last - today.first) - 1, day)
     :season(race) => race.condition.holds(town, day) and race.outdoes(day, today.last)
+    :period(quality, period) => periods.can_rival(town, quality, period, day, today.last)
+      and periods.lead(town, quality, period, day, today.last) > 0
   }
 }
 
@@ -169,5 +185,6 @@ pub fn Contest.lineup(self, town: Town, today: Day) -> Lineup? {
       extremes.lineup(town.series(extreme.measure), extreme, span, scope, today)
     :streak(condition) => streaks.lineup(town, condition, today)
     :season(race) => race.lineup(town, today)
+    :period(quality, period) => periods.lineup(town, quality, period, today)
   }
 }

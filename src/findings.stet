@@ -2,6 +2,7 @@
 import ./contests { Contest }
 import ./extremes
 import ./history { Day, Town, days_where }
+import ./periods
 import ./standing { Occasion, Standing, judge, rarity }
 
 // Anything commoner than one day in this many isn't worth saying.
@@ -33,6 +34,12 @@ pub type Finding {
   // It says "since" only if today isn't a record, or a tied one.
   claim if @standing is :since(_) {
     any day in @first_day()..@today.last { @contest.is_exceeded(@town.value, day, @today) }
+  }
+  // No warmest, coldest or driest month or year reaches across a nearly whole one that did as well.
+  claim if @contest is :period(quality, period) and quality is not :wettest {
+    every day in @reach()..@today.last {
+      not periods.casts_doubt(@town.value, quality, period, day, @today.last)
+    }
   }
   // It lists each missing day that it reaches across, once, and no other day.
   claim @missing == missing_days(@town.value, @contest, @reach(), @today.last)
@@ -110,6 +117,11 @@ pub fn assess(town: Frozen<Town>, contest: Contest, today: Day) -> Finding? {
   // A record, even a tied one, says something about every day back to the first.
   gauge = contest.gauge()
   start = if standing is :since(rival) { rival.first } else { town.value.first_day(gauge) }
+  if contest is :period(quality, period)
+      and periods.is_in_doubt(town.value, quality, period, start, today) {
+    return none
+  }
+
   missing = days_where(
     start,
     today,
@@ -181,6 +193,7 @@ proof fn filling_in_leaves_the_day(finding: Finding, filled: Town, day: Day) {
           race.condition.holds(filled, day) == race.condition.holds(town, day)
         }
       }
+      :period(..) => {}
     }
   }
 }

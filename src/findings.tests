@@ -4,10 +4,14 @@ const warmest_day: Contest = :extreme(:warm_day, 1, :all_year)
 const warmest_three_days: Contest = :extreme(:warm_day, 3, :all_year)
 const wettest_three_days: Contest = :extreme(:wet, 3, :all_year)
 
-// Returns the standing, with the rival's last day and the count of missing days.
 fn outcome(contest: Contest, changes: [Str], today: Str = "2010-01-09") -> Text {
   town = ashby(measure_of(contest), "0", today, changes)
-  found = assess(town, contest, day(today)) else return "nothing"
+  summary(assess(town, contest, day(today)))
+}
+
+// Returns the standing, with the rival's last day and the count of missing days.
+fn summary(finding: Finding?) -> Text {
+  found = finding else return "nothing"
   verdict = match found.standing {
     :record => "record"
     :tied(rival) => "tied {history.date_of(rival.last)}"
@@ -68,4 +72,29 @@ test "nothing is claimed for days that are missing, dry or ordinary" {
 test "a storm isn't claimed again as it passes out of the window" {
   expect outcome(wettest_three_days, ["2010-01-08 90"]) == "nothing"
   expect outcome(wettest_three_days, ["2010-01-06..2010-01-08 30", "2010-01-09 1"]) == "nothing"
+}
+
+// Returns what's claimed of April 2026, whose highs are 12°C where they're usually 10°C.
+fn warm_april(changes: [Str]) -> Text {
+  town = fixtures.steady("2026-04-30", ["high 2026-04-01..2026-04-30 12"] + changes)
+  summary(assess(town, :period(:warmest, :month), day("2026-04-30")))
+}
+
+test "a nearly whole month that did as well withholds just the claims that reach across it" {
+  (nearly, lacks_a_day) = ("high 2018-04-01..2018-04-30 12", "low 2018-04-15")
+  expect warm_april([lacks_a_day]) == "record, 1 missing"
+  expect warm_april([nearly, lacks_a_day]) == "nothing"
+  expect warm_april([nearly, lacks_a_day, "high 2016-04-01..2016-04-30 13"]) == "nothing"
+  expect warm_april([nearly, lacks_a_day, "high 2020-04-01..2020-04-30 13"]) == "since 2020-04-30"
+
+  // A tied record speaks of the years before the tie too.
+  expect warm_april([nearly, lacks_a_day, "high 2020-04-01..2020-04-30 12"]) == "nothing"
+}
+
+test "a month's gaps are on its own dates, and a day that lacks both readings counts once" {
+  expect warm_april([
+    "low 2018-03-31..2018-04-02",
+    "high 2018-04-02..2018-04-03",
+    "rain 2018-04-09",
+  ]) == "record, 3 missing"
 }

@@ -36,7 +36,7 @@ fn is_refuted(found: Finding, log: Log, date: Date, reading: Int) -> Bool {
 
       if race.edge is :earliest { -delay } else { delay }
     }
-    :streak(_) => panic("a streak isn't about one day")
+    :streak(_) | :period(..) => panic("it isn't about one day")
   }
 
   (margin >= 0 and is_more_recent) or (margin > 0 and found.standing is :tied(_))
@@ -69,6 +69,7 @@ fn family(found: Finding) -> Text {
     :extreme(_, _, scope) => scope.name
     :season(race) => race.edge.name
     :streak(_) => "streak"
+    :period(quality, _) => quality.name
   }
 }
 

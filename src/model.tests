@@ -103,6 +103,7 @@ fn entries(log: Log, contest: Contest) -> List<Entry>? {
       first_year = season_position(race, log.dates[0]).0
       List.filled_by(this_year - first_year + 1, at => season_entry(log, race, first_year + at))
     }
+    :period(..) => panic("months and years aren't entered yet")
   }
 }
 
@@ -219,6 +220,7 @@ fn compare_with_model(seed: u64) -> List<Text> {
     family = match contest {
       :extreme(..) => "extreme"
       :streak(_) => "streak"
+      :period(..) => "period"
       :season(_) => if has_colder_julys(log) { "southern season" } else { "northern season" }
     }
 
@@ -238,7 +240,7 @@ test "every contest agrees with the model, on histories that reach every kind of
 // Whether a reading that's missing, or is from before the first, could have lifted the entry.
 fn could_be_higher(log: Log, contest: Contest, entry: Entry) -> Bool {
   match contest {
-    :extreme(..) => entry.observed_days == 0
+    :extreme(..) | :period(..) => entry.observed_days == 0
     :streak(_) => false
     :season(race) => shifted(entry.last, -366).through(shifted(entry.last, 366)).any(date => {
       season_position(race, date).0 == season_position(race, entry.last).0

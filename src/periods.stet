@@ -38,6 +38,53 @@ pub spec fn observed_in(town: Town, gauge: Gauge, period: Period, last: Day) -> 
   range_list(period.start(last), last + 1).count(day => town.reading(gauge, day) is not none)
 }
 
+pub spec fn is_whole(town: Town, gauge: Gauge, period: Period, last: Day) -> Bool {
+  observed_in(town, gauge, period, last) == period.length(last)
+}
+
+// It's above zero if the observed days of the period that ends on `day` outdid today's, and zero if
+// they equaled them. Means are cross-multiplied, so nothing is rounded.
+pub spec fn lead(town: Town, quality: Quality, period: Period, day: Day, today: Day) -> Int {
+  gauge = quality.gauge
+  (then, now) = (total_of(town, gauge, period, day), total_of(town, gauge, period, today))
+  (days_then, days_now) =
+    (observed_in(town, gauge, period, day), observed_in(town, gauge, period, today))
+  match quality {
+    :warmest => then * days_now - now * days_then
+    :coldest => now * days_then - then * days_now
+    :wettest => then - now
+    :driest => now - then
+  }
+}
+
+// Whether `day` ends a period that can be today's rival.
+pub spec fn can_rival(town: Town, quality: Quality, period: Period, day: Day, today: Day) -> Bool {
+  is_end(day, today) and (quality is :wettest or is_whole(town, quality.gauge, period, day))
+}
+
+// Whether `day` ends a period that lacks up to a tenth of its days, and did as well on the rest.
+pub spec fn casts_doubt(
+  town: Town,
+  quality: Quality,
+  period: Period,
+  day: Day,
+  today: Day,
+) -> Bool {
+  observed = observed_in(town, quality.gauge, period, day)
+  is_end(day, today)
+    and 9 * period.length(day) <= 10 * observed < 10 * period.length(day)
+    and lead(town, quality, period, day, today) >= 0
+}
+
+// Whether the town's readings bear out an occasion's days and its score.
+pub spec fn is_real(town: Town, quality: Quality, period: Period, occasion: Occasion) -> Bool {
+  (gauge, last) = (quality.gauge, occasion.last)
+  occasion.first == max(period.start(last), min(town.first_day(gauge), last))
+    and occasion.is_partial == (not is_whole(town, gauge, period, last))
+    and (quality is :wettest or not occasion.is_partial)
+    and occasion.score == quality.score(tally(town, gauge, period, last))
+}
+
 // Two means of up to 366 days are equal, or differ by at least one part in this many. So a mean can
 // be scaled by it and rounded down without making or breaking a tie.
 const mean_scale = 366 * 366

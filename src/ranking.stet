@@ -113,7 +113,7 @@ fn speaks_for(strong: Contest, weak: Contest) -> Bool {
   :extreme(extreme, span, _) = weak else return false
   match strong {
     :extreme(own_extreme, own_span, _) => own_extreme == extreme and own_span == span
-    :streak(_) => false
+    :streak(_) | :period(..) => false
     // If tonight had a frost, it was colder than any night that didn't.
     :season(race) =>
       span == 1 and (race.condition, extreme) is (:frost, :cold_night) | (:hot, :warm_day)

@@ -73,6 +73,17 @@ fn phrases(contest: Contest, today: Date) -> (Text, Text) {
     :streak(:frost) => ("longest run of frosts", "# in a row with a frost")
     :streak(:dry) => ("longest dry spell", "# in a row with no measurable rain")
     :streak(:wet) => ("longest wet spell", "# in a row with rain")
+    :period(quality, period) => {
+      tomorrow = made_up.shifted(today, 1)
+      name = if period is :month {
+        if tomorrow.month != today.month { month } else { "start to {month}" }
+      } else {
+        if tomorrow.year != today.year { "year" } else { "start to the year" }
+      }
+
+      is_rain = quality is :wettest | :driest
+      ("{quality.name} {name}", if is_rain { "# of rain" } else { "temperatures averaging #" })
+    }
     :season(race) => {
       edge = if race.edge is :earliest { "earliest" } else { "latest" }
       if race.condition is :hot {

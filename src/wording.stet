@@ -5,6 +5,7 @@ import ./contests { Contest }
 import ./extremes { Extreme }
 import ./findings { Finding, missing_days }
 import ./history { Day, Gauge, Measure, Thousandths, Units, date_of }
+import ./periods
 import ./standing { Occasion }
 
 const small_numbers: [Str; 10] = [
@@ -142,6 +143,12 @@ fn superlative(finding: Finding) -> Text {
     :streak(condition) => "longest {streak_name(condition)}"
     :season(race) if race.condition is :hot => "{race.edge.name} {hot_day(finding.town.units)} day"
     :season(race) => "{race.edge.name} frost"
+    :period(quality, period) => match (period, period.is_finished(finding.today.last)) {
+      (:month, true) => "{quality.name} {month_name(today)}"
+      (:month, false) => "{quality.name} start to {month_name(today)}"
+      (:year, true) => "{quality.name} year"
+      (:year, false) => "{quality.name} start to the year"
+    }
   }
 }
 
@@ -170,7 +177,8 @@ fn evidence(finding: Finding) -> Text {
     :streak(:frost) => "{figure} in a row with a frost"
     :streak(:dry) => "{figure} in a row with no measurable rain"
     :streak(:wet) => "{figure} in a row with rain"
-    :extreme(:wet, _, _) => "{figure} of rain"
+    :extreme(:wet, _, _) | :period(:wettest | :driest, _) => "{figure} of rain"
+    :period(:warmest | :coldest, _) => "temperatures averaging {figure}"
     :extreme(extreme, span, _) if span > 1 => "{extreme.measure.label}s averaging {figure}"
     :extreme(extreme, _, _) => "a {extreme.measure.label} of {figure}"
     :season(race) => "a {race.condition.measure.label} of {figure}"
@@ -189,7 +197,9 @@ pub fn amount(finding: Finding, occasion: Occasion) -> Text {
     match finding.contest {
       :streak(_) => result
         == decimal_with_commas(day_count) + if day_count == 1 { " day" } else { " days" }
-      :extreme(:wet, _, _) => result
+      :period(:warmest | :coldest, _) =>
+        result == quantity(mean(total, 2 * day_count), :high, finding.town.units)
+      :extreme(:wet, _, _) | :period(:wettest | :driest, _) => result
         == quantity(total, :rain, finding.town.units)
           + if occasion.is_partial { " or more" } else { "" }
       :extreme(..) | :season(_) => result == quantity(
@@ -207,8 +217,13 @@ pub fn amount(finding: Finding, occasion: Occasion) -> Text {
   }
 
   match finding.contest {
-    :extreme(:wet, _, _) if occasion.is_partial => "{quantity(score, :rain, units)} or more"
-    :extreme(:wet, _, _) => quantity(score, :rain, units)
+    :extreme(:wet, _, _) | :period(:wettest, _) => quantity(score, :rain, units)
+      + if occasion.is_partial { " or more" } else { "" }
+    :period(:driest, _) => quantity(-score, :rain, units)
+    :period(:warmest | :coldest, period) => {
+      counted = periods.tally(finding.town.value, :high_and_low, period, occasion.last)
+      quantity(mean(counted.total, 2 * counted.observed), :high, units)
+    }
     :extreme(extreme, 1, _) => quantity(extreme.sign * score, extreme.measure, units)
     :extreme(extreme, span, _) => quantity(mean(extreme.sign * score, span), extreme.measure, units)
     :streak(_) => score.with_noun("day", "days")

@@ -101,3 +101,43 @@ test "a day's high and low are shown as their mean, to the nearest hundredth" {
   expect daily_figure(1 - 2012, :high_and_low, :us) == "-1.01°F"
   expect daily_figure(1, :only(:rain), :us) == "0.001 in"
 }
+
+// Returns the headline and the sentence for a town that's usually at 10°C and 2°C, with 1 mm.
+fn period_words(contest: Contest, today: Str, changes: [Str]) -> (Text, Text)? {
+  found = try findings.assess(fixtures.steady(today, changes), contest, day(today))
+  (headline(found), sentence(found))
+}
+
+test "a month or a year is a start to one until its last day" {
+  for (contest, today, name) in [
+    (Contest.period(:coldest, :month), "2026-12-30", "Coldest start to December"),
+    (Contest.period(:coldest, :month), "2026-12-31", "Coldest December"),
+    (Contest.period(:driest, :year), "2026-12-30", "Driest start to the year"),
+    (Contest.period(:driest, :year), "2026-12-31", "Driest year"),
+    (Contest.period(:driest, :month), "2028-02-28", "Driest start to February"),
+    (Contest.period(:coldest, :month), "2028-02-29", "Coldest February"),
+  ] {
+    expect period_words(contest, today, ["low {today} 0", "rain {today} 0"])?.0
+      == "{name} on record"
+  }
+}
+
+test "a mean's readings go back to the first day with a high and a low" {
+  changes = ["low 2015-01-01..2015-06-30", "high 2015-07-01..2015-07-31", "low 2026-03-02 -29"]
+  expect period_words(:period(:coldest, :month), "2026-03-31", changes)?.1
+    == "From 1 to 31 March 2026, Ashby had temperatures averaging 5.5°C, its coldest March on record, "
+      + "in readings that go back to August 2015."
+}
+
+test "a wetter month that began before the readings is dated from the first of them" {
+  changes = ["rain 2015-01-01..2015-05-09", "rain 2015-05-10 90", "rain 2026-05-01 2"]
+  expect period_words(:period(:wettest, :month), "2026-05-31", changes)?.1
+    == "From 1 to 31 May 2026, Ashby had 32 mm of rain, its wettest May in 11 years, "
+      + "since the 111 mm or more of 10 to 31 May 2015."
+}
+
+test "years are counted from 29 February as usual, and so aren't overstated" {
+  changes = ["rain 2020-02-01 90", "rain 2026-02-01 9"]
+  expect period_words(:period(:wettest, :month), "2026-02-28", changes)?.0
+    == "Wettest February in five years"
+}
