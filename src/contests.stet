@@ -31,6 +31,10 @@ pub fn all(town: Town, today: Day) -> List<Contest> {
   contests.push(:extreme(:wet, 30, :all_year))
   for condition in Condition.all { contests.push(:streak(condition)) }
   for race in seasons.races(town, today) { contests.push(:season(race)) }
+  for period in Period.all {
+    for quality in Quality.all { contests.push(:period(quality, period)) }
+  }
+
   contests
 }
 

@@ -1,13 +1,14 @@
 // Draws station histories that are full of ties and gaps.
 import random
 import time { Date }
-import ./history { Measure, Town }
+import ./history { Gauge, Measure, Town }
 
-// One measure's readings, in whole units, and every date from the first reading to today.
+// One gauge's readings, in whole units, and every date from the first reading to today. For the
+// high and the low together, a reading is their sum.
 pub data Log { readings: Map<Date, Int>, dates: List<Date>, today: Date }
 
 // The same readings as a log, for a test to look up, and as a town, for the program.
-pub data Sample { measure: Measure, log: Log, town: Frozen<Town> }
+pub data Sample { gauge: Gauge, log: Log, town: Frozen<Town> }
 
 pub fn shifted(date: Date, days: Int) -> Date {
   date.plus_days(days) else panic("it's a recent date")
@@ -29,7 +30,7 @@ pub fn sample(seed: u64) -> Sample {
 pub fn sample_of(measure: Measure, take log: Log) -> Sample {
   var town = Town("Ashby", :metric)
   for date, reading in log.readings { town.series(measure).put(date.day_number(), reading * 1000) }
-  Sample { measure, log, town: Frozen.of(town) }
+  Sample { gauge: :only(measure), log, town: Frozen.of(town) }
 }
 
 // The weather is usually mild, with spells of a few other values, and one of those ends the log.
@@ -62,5 +63,62 @@ fn made_up_log(edit rng: random.Rng, measure: Measure, today: Date) -> Log {
   // Chance alone seldom repeats a frost on the same date, which is what ties a season's record.
   echo = today.plus_months(-12 * (1 + rng.below(5))) else panic("it's a recent date")
   if rng.below(2) == 0 and echo > dates[0] { readings[echo] = value }
+  Log { readings, dates, today }
+}
+
+// Draws a history for months and years, in which whole years are alike, and gaps are often close to
+// a tenth of a period.
+pub fn yearly_sample(seed: u64) -> Sample {
+  var rng = random.new(seed)
+  (month, day) =
+    [(1, 7), (2, 1), (2, 28), (2, 29), (3, 7), (3, 30), (4, 30), (12, 31)][rng.below(8)]
+  today = Date { year: [2024, 2026][rng.below(2)], month, day: 1 }.with_day(day)
+  log = yearly_log(edit rng, today)
+  if rng.below(2) == 0 { return sample_of(:rain, log) }
+
+  // A missing day may have a high or a low, and so may the days before the first.
+  var town = Town("Ashby", :metric)
+  for date in shifted(log.dates[0], -40).through(today) {
+    low = -1 - rng.below(3)
+    lone = if log.readings.has(date) { none } else { rng.below(3) }
+    if lone is none or lone == 0 { town.lows.put(date.day_number(), low * 1000) }
+    if lone is none or lone == 1 {
+      town.highs.put(date.day_number(), ((log.readings.get(date) else 40) - low) * 1000)
+    }
+  }
+
+  Sample { gauge: :high_and_low, log, town: Frozen.of(town) }
+}
+
+fn yearly_log(edit rng: random.Rng, today: Date) -> Log {
+  first_year = today.year - 2 - rng.below(20)
+  tenth = [today.day, today.day_of_year()][rng.below(2)] / 10
+  start = Date { year: first_year, month: [1, today.month][rng.below(2)], day: 1 }
+  dates = shifted(start, [0, 1, tenth, tenth + 1, 45][rng.below(5)]).through(today)
+
+  // The unusual years are all on one side of the usual 2, so that they're each other's rivals.
+  levels = [[0, 1], [3, 4]][rng.below(2)]
+  run_month = [1, today.month][rng.below(2)]
+  var readings = Map<Date, Int>()
+  for year in first_year..=today.year {
+    end = Date { year, month: today.month, day: 1 }.with_day(today.day)
+    start_of_run = Date { year, month: run_month, day: 1 }
+    is_unusual = year == today.year or rng.below(6) == 0
+    level = if is_unusual { levels[rng.below(2)] } else { 2 }
+
+    // An unusual run may fill the period exactly, or end a little before or after it.
+    offset = if year == today.year { 0 } else { [0, 0, 0, 1, -3, 3][rng.below(6)] }
+    for date in Date { year, month: 1, day: 1 }.through(Date { year, month: 12, day: 31 }) {
+      if not dates[0] <= date <= today { continue }
+      readings[date] = if start_of_run <= shifted(date, -offset) <= end { level } else { 2 }
+    }
+
+    if rng.below(4) == 0 and readings.has(end) { readings[end] += 1 }
+    has_gap = rng.below(if year == today.year { 20 } else if is_unusual { 3 } else { 8 }) == 0
+    for back in 0..if has_gap { [1, tenth, tenth + 1][rng.below(3)] } else { 0 } {
+      if shifted(end, -back) != dates[0] { _ = readings.swap_remove(shifted(end, -back)) }
+    }
+  }
+
   Log { readings, dates, today }
 }

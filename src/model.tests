@@ -1,12 +1,14 @@
 // Checks every contest against a slow model, on made-up histories that are full of ties and gaps.
 // The model works on dates, and shares no calculation with the program.
 import time { Date }
+import ./calendar { Period }
 import ./conditions { Condition }
 import ./contests { Contest }
 import ./extremes { Extreme }
-import ./findings
-import ./history { Measure, Town, date_of }
+import ./findings { Finding }
+import ./history { Gauge, Town, date_of }
 import ./made_up { Log, Sample, shifted }
+import ./periods { Quality }
 import ./seasons { Race, Season }
 import ./support { Outcome }
 
@@ -69,11 +71,66 @@ fn season_entry(log: Log, race: Race, year: Int) -> Entry {
   Entry { first: event, last: event, value: season_position(race, event).1, observed_days }
 }
 
+// Returns the dates of a year's period.
+fn period_dates(log: Log, period: Period, year: Int) -> List<Date> {
+  Date { year, month: 1, day: 1 }.through(Date { year, month: 12, day: 31 })
+    .filter(date => is_in_period(log, period, date))
+}
+
+fn is_in_period(log: Log, period: Period, date: Date) -> Bool {
+  if date.month != log.today.month { return period is :year and date.month < log.today.month }
+  date.day <= log.today.day or (date.month == 2 and shifted(log.today, 1).month == 3)
+}
+
+// Returns a period's total or its mean, negated if less is more extreme, as a fraction.
+fn period_value(quality: Quality, readings: [Int]) -> (Int, Int) {
+  match quality {
+    :warmest => (readings.sum(), readings.size)
+    :coldest => (-readings.sum(), readings.size)
+    :wettest => (readings.sum(), 1)
+    :driest => (-readings.sum(), 1)
+  }
+}
+
+fn period_entry(log: Log, quality: Quality, period: Period, dates: [Date]) -> Entry {
+  readings = dates.filter_map(date => log.readings.get(date))
+  is_whole = readings.size == dates.size
+  tomorrow = shifted(log.today, 1)
+  is_finished = tomorrow.day == 1 and (period is :month or tomorrow.month == 1)
+
+  // Every whole period's length divides this.
+  length = period_dates(log, period, log.today.year).size
+  multiple = (length - 1) * length * (length + 1)
+  (top, bottom) = period_value(quality, readings)
+  Entry {
+    first: if dates[0] < log.dates[0] { log.dates[0] } else { dates[0] },
+    last: dates[dates.size - 1],
+    value: if is_whole or quality is :wettest { top * multiple / bottom } else { none },
+    observed_days: if not is_whole { 0 } else if is_finished { dates.size } else { 1 },
+  }
+}
+
+// Whether a nearly whole period, in `first_year` or later, did as well as today on its observed
+// days.
+fn is_withheld(log: Log, contest: Contest, first_year: Int) -> Bool {
+  :period(quality, period) = contest else return false
+  if quality is :wettest { return false }
+  own = period_dates(log, period, log.today.year).map(date => log.readings[date])
+  (own_top, own_bottom) = period_value(quality, own)
+  any year in first_year..log.today.year {
+    dates = period_dates(log, period, year)
+    readings = dates.filter_map(date => log.readings.get(date))
+    (top, bottom) = period_value(quality, readings)
+    0 < dates.size - readings.size <= dates.size / 10 and top * own_bottom >= own_top * bottom
+  }
+}
+
 fn matters(log: Log, contest: Contest, date: Date) -> Bool {
   match contest {
     :extreme(_, _, :month) => date.month == log.today.month
     :extreme(_, _, :date) => (date.month, date.day) == (log.today.month, log.today.day)
     :season(race) => season_position(race, date).1 >= season_position(race, log.today).1
+    :period(_, period) => is_in_period(log, period, date)
     else => true
   }
 }
@@ -103,7 +160,19 @@ fn entries(log: Log, contest: Contest) -> List<Entry>? {
       first_year = season_position(race, log.dates[0]).0
       List.filled_by(this_year - first_year + 1, at => season_entry(log, race, first_year + at))
     }
-    :period(..) => panic("months and years aren't entered yet")
+    :period(quality, period) => {
+      own = period_dates(log, period, log.today.year)
+      if own.size < (if period is :month { 7 } else { 32 }) { return none }
+      if not own.all(date => log.readings.has(date)) { return none }
+      first_year = log.dates[0].year
+      List
+        .filled_by(
+          log.today.year + 1 - first_year,
+          at => period_dates(log, period, first_year + at),
+        )
+        .filter(dates => dates[dates.size - 1] >= log.dates[0])
+        .map(dates => period_entry(log, quality, period, dates))
+    }
   }
 }
 
@@ -114,8 +183,13 @@ fn has_colder_julys(log: Log) -> Bool {
   julys.sum() * januaries.size < januaries.sum() * julys.size
 }
 
-// Lists what README.md says that the program looks for, in the readings of one measure.
-fn expected_contests(log: Log, measure: Measure) -> List<Contest> {
+fn period_contests(qualities: [Quality]) -> List<Contest> {
+  qualities.flat_map(quality => Period.all.map(period => Contest.period(quality, period)))
+}
+
+// Lists what README.md says that the program looks for, in the readings of one gauge.
+fn expected_contests(log: Log, gauge: Gauge) -> List<Contest> {
+  :only(measure) = gauge else return period_contests([:warmest, :coldest])
   kinds: List<Extreme> = match measure {
     :high => [:warm_day, :cold_day]
     :low => [:warm_night, :cold_night]
@@ -135,6 +209,7 @@ fn expected_contests(log: Log, measure: Measure) -> List<Contest> {
   }
 
   if measure is :rain {
+    listed.extend(period_contests([:wettest, :driest]))
     return listed + [:extreme(:wet, 30, :all_year), :streak(:dry), :streak(:wet)]
   }
 
@@ -185,7 +260,7 @@ fn expected_verdict(log: Log, contest: Contest) -> Verdict? {
     }
   }
 
-  if rarity < 10 { return none }
+  if rarity < 10 or is_withheld(log, contest, start.year) { return none }
   missing = log.dates.filter(
     date => date >= start and matters(log, contest, date) and not log.readings.has(date)
   )
@@ -208,11 +283,11 @@ fn actual_verdict(town: Frozen<Town>, contest: Contest, today: Date) -> Verdict?
 
 // Returns the kinds of verdict that were reached, such as "streak tied".
 fn compare_with_model(seed: u64) -> List<Text> {
-  Sample { measure, log, town } = made_up.sample(seed)
+  Sample { gauge, log, town } = made_up.sample(seed)
   var kinds = List<Text>()
-  entered = contests.all(town.value, log.today.day_number())
-    .filter(contest => contest.gauge() == :only(measure))
-  wanted = expected_contests(log, measure)
+  entered =
+    contests.all(town.value, log.today.day_number()).filter(contest => contest.gauge() == gauge)
+  wanted = expected_contests(log, gauge)
   expect entered.size == wanted.size and wanted.all(contest => entered.has(contest))
   for contest in wanted {
     expected = expected_verdict(log, contest)
@@ -220,7 +295,8 @@ fn compare_with_model(seed: u64) -> List<Text> {
     family = match contest {
       :extreme(..) => "extreme"
       :streak(_) => "streak"
-      :period(..) => "period"
+      // Few of these histories suit them, so they have a test of their own.
+      :period(..) => continue
       :season(_) => if has_colder_julys(log) { "southern season" } else { "northern season" }
     }
 
@@ -235,6 +311,22 @@ test "every contest agrees with the model, on histories that reach every kind of
   var kinds = Set<Text>()
   for seed in 0..600 { kinds.extend(compare_with_model(u64(seed))) }
   expect kinds.size == 12
+}
+
+test "months and years agree with the model, on histories that reach every kind of verdict" {
+  set_time_limit(120s)
+  var kinds = Set<Text>()
+  for seed in 0..1000 {
+    Sample { gauge, log, town } = made_up.yearly_sample(u64(seed))
+    for contest in expected_contests(log, gauge) {
+      :period(quality, period) = contest else continue
+      expected = expected_verdict(log, contest)
+      expect actual_verdict(town, contest, log.today) == expected
+      if expected is some(verdict) { kinds.add("{quality.name} {period.name} {verdict.kind}") }
+    }
+  }
+
+  expect kinds.size == 4 * 2 * 3
 }
 
 // Whether a reading that's missing, or is from before the first, could have lifted the entry.
@@ -283,42 +375,61 @@ fn expected_rivals(all: [Entry], named_last: Date?) -> List<Entry> {
   shown.sorted_by(entry => entry.last).reversed()
 }
 
+// Returns the results that its rivals have.
+fn compare_open_claim(log: Log, found: Finding) -> List<Outcome> {
+  opened = support.gather(found)
+  all = entries(log, found.contest) else panic("today takes part")
+  named_last = found.standing.rival().map(rival => date_of(rival.last))
+  expect opened.rivals.map(
+    rival => (
+      date_of(rival.occasion.first),
+      date_of(rival.occasion.last),
+      rival.outcome,
+      rival.is_named,
+    )
+  )
+    == expected_rivals(all, named_last).map(
+      entry => (
+        entry.first,
+        entry.last,
+        expected_outcome(log, found.contest, entry, all[all.size - 1]),
+        entry.last == named_last,
+      )
+    )
+
+  gaps = opened.gaps.reversed()
+  expect gaps.flat_map(gap => date_of(gap.first).through(date_of(gap.last)))
+    == found.missing.map(day => date_of(day))
+  expect every at in 1..gaps.size { gaps[at].first > gaps[at - 1].last + 1 }
+  opened.rivals.map(rival => rival.outcome)
+}
+
 test "an open claim has the model's rivals and results, and its gaps are its missing days" {
   set_time_limit(120s)
-  var outcomes = Set<Text>()
+  var outcomes = Set<(Bool, Outcome)>()
   for seed in 0..300 {
     Sample { log, town, .. } = made_up.sample(u64(seed))
     for found in findings.find_all(town, log.today.day_number()) {
-      opened = support.gather(found)
-      all = entries(log, found.contest) else panic("today takes part")
-      named_last = found.standing.rival().map(rival => date_of(rival.last))
-      expect opened.rivals.map(
-        rival => (
-          date_of(rival.occasion.first),
-          date_of(rival.occasion.last),
-          rival.outcome,
-          rival.is_named,
-        )
-      )
-        == expected_rivals(all, named_last).map(
-          entry => (
-            entry.first,
-            entry.last,
-            expected_outcome(log, found.contest, entry, all[all.size - 1]),
-            entry.last == named_last,
-          )
-        )
-
-      gaps = opened.gaps.reversed()
-      expect gaps.flat_map(gap => date_of(gap.first).through(date_of(gap.last)))
-        == found.missing.map(day => date_of(day))
-      expect every at in 1..gaps.size { gaps[at].first > gaps[at - 1].last + 1 }
-      outcomes.extend(
-        opened.rivals.map(rival => "{found.contest is :season(_)} {rival.outcome.name}")
-      )
+      for outcome in compare_open_claim(log, found) {
+        outcomes.add((found.contest is :season(_), outcome))
+      }
     }
   }
 
   // Each of the five results came up, for a season and for another contest.
   expect outcomes.size == 10
+}
+
+test "an open month or year has the model's rivals, and only the wettest shows one with a gap" {
+  set_time_limit(120s)
+  var outcomes = Set<(Quality, Outcome)>()
+  for seed in 0..200 {
+    Sample { log, town, .. } = made_up.yearly_sample(u64(seed))
+    for found in findings.find_all(town, log.today.day_number()) {
+      :period(quality, _) = found.contest else continue
+      for outcome in compare_open_claim(log, found) { outcomes.add((quality, outcome)) }
+    }
+  }
+
+  expect outcomes.size == 4 * 4 + 1 and outcomes.has((:wettest, :incomplete))
 }

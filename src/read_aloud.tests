@@ -39,6 +39,17 @@ fn figure(log: Log, contest: Contest, occasion: Occasion) -> Text {
     :streak(_) => "{days.size.with_commas()} days"
     :extreme(:wet, span, _) =>
       "{readings.sum()} mm{if readings.size < span { " or more" } else { "" }}"
+    :period(:wettest | :driest, _) => {
+      is_whole = readings.size == days.size
+        and days[0].day == 1
+        and (contest is :period(_, :month) or days[0].month == 1)
+      "{readings.sum()} mm{if is_whole { "" } else { " or more" }}"
+    }
+    :period(..) => {
+      // The log has each day's high plus its low, and no such sum is below zero.
+      hundredths = (100 * readings.sum() + days.size) / (2 * days.size)
+      "{hundredths / 100}.{(hundredths % 100).zero_pad(2)}".without_trailing_zeros() + "°C"
+    }
     else => "{(F64(readings.sum()) / F64(days.size)).to_fixed(2).without_trailing_zeros()}°C"
   }
 }
@@ -162,10 +173,28 @@ test "every finding's words can be written again from the log" {
     for found in find_all(town, log.today.day_number()) {
       expect (wording.headline(found), wording.sentence(found)) == expected_words(log, found)
       expect found.contest.topic() == topic_named_by(wording.headline(found))
+      if found.contest is :period(..) { continue }
       kinds.add(phrases(found.contest, Date { year: 2000, month: 1, day: 1 }).0)
     }
   }
 
-  // Every kind of superlative came up.
+  // Every kind of superlative came up, apart from the months and years below.
   expect kinds.size == 30
+}
+
+test "every month's and year's words can be written again from the log" {
+  set_time_limit(120s)
+  var kinds = Set<(Contest, Bool)>()
+  for seed in 0..400 {
+    made_up.Sample { log, town, .. } = made_up.yearly_sample(u64(seed))
+    for found in find_all(town, log.today.day_number()) {
+      if found.contest is not :period(..) { continue }
+      expect (wording.headline(found), wording.sentence(found)) == expected_words(log, found)
+      expect found.contest.topic() == topic_named_by(wording.headline(found))
+      kinds.add((found.contest, wording.headline(found).contains("start to")))
+    }
+  }
+
+  // Each came up as a start, and as a whole month or year.
+  expect kinds.size == 4 * 2 * 2
 }
