@@ -57,7 +57,11 @@ fn is_about_one_day(found: Finding) -> Bool { found.contest is :extreme(_, 1, _)
 // NOTES.md keeps a season's claim, and keeps a record or a tie unless another of its kind implies
 // it.
 fn may_drop(weak: Finding, strong: Finding) -> Bool {
-  weak.contest is :extreme(..) and match weak.standing {
+  weak.contest is :extreme(..) and is_same_kind_or_weaker(weak, strong)
+}
+
+fn is_same_kind_or_weaker(weak: Finding, strong: Finding) -> Bool {
+  match weak.standing {
     :record => strong.standing is :record
     :tied(_) => strong.standing is :tied(_)
     :since(_) => true
@@ -73,10 +77,59 @@ fn family(found: Finding) -> Text {
   }
 }
 
+// Whether a claim over the same dates says that today's rain outdid every period that `weak` does.
+fn follows_by_year(weak: Finding, strong: Finding, log: Log) -> Bool {
+  if strong.today.first != weak.today.first or not is_same_kind_or_weaker(weak, strong) {
+    return false
+  }
+
+  if (strong.contest, weak.contest) is not (:extreme(:wet, _, _), :period(:wettest, _))
+      | (:streak(:dry), :period(:driest, _)) {
+    return false
+  }
+
+  own_dates = date_of(weak.today.first).through(log.today)
+  if own_dates.any(date => (date.month, date.day) == (2, 29)) { return false }
+  is_last_of_month = shifted(log.today, 1).day == 1
+  every year in log.dates[0].year..log.today.year {
+    end = Date { year, month: log.today.month, day: 1 }.with_day(
+      if is_last_of_month { 31 } else { log.today.day }
+    )
+    end < log.dates[0] or not is_past_rival(weak, end) or is_past_rival(strong, end)
+  }
+}
+
+fn is_past_rival(found: Finding, date: Date) -> Bool {
+  if found.standing.rival() is some(rival) { date > date_of(rival.last) } else { true }
+}
+
+// Returns which months and years were dropped, and which were kept beside a claim on their dates.
+fn check_periods(sample: Sample, listed: [Finding]) -> List<Text> {
+  found = find_all(sample.town, sample.log.today.day_number())
+  others = listed.filter(other => other.contest is not :period(..))
+
+  // They drop no other kind of claim, and don't change the order of those.
+  expect others
+    == ranking.strongest(found.filter(other => other.contest is not :period(..)))
+      .sorted_by(other => -other.rarity)
+
+  var fates = List<Text>()
+  for weak in found.filter(weak => weak.contest is :period(..)) {
+    is_dropped = not listed.has(weak)
+    expect is_dropped == others.any(strong => follows_by_year(weak, strong, sample.log))
+    if others.any(other => other.today.first == weak.today.first) {
+      fates.push("{family(weak)} {if is_dropped { "dropped" } else { "kept" }}")
+    }
+  }
+
+  fates
+}
+
 // Returns which kinds of claim were dropped for which, as in "month for all_year".
 fn check_list(sample: Sample) -> List<Text> {
   Sample { log, town, .. } = sample
   listed = rank([town], log.today.day_number())
+  _ = check_periods(sample, listed)
   daily = listed.filter(found => is_about_one_day(found))
   for weak in daily {
     for strong in daily {
@@ -86,6 +139,8 @@ fn check_list(sample: Sample) -> List<Text> {
 
   var drops = List<Text>()
   for weak in find_all(town, log.today.day_number()).filter(found => not listed.has(found)) {
+    if weak.contest is :period(..) { continue }  // `check_periods` has these.
+
     // Each run of days and each streak has a measure to itself.
     expect is_about_one_day(weak)
     reasons = daily.filter(strong => may_drop(weak, strong) and follows(weak, strong, log))
@@ -129,4 +184,15 @@ test "a claim is dropped just when it follows from one that's listed" {
     "date for all_year", "date for earliest", "date for latest", "date for month",
     "month for all_year", "month for earliest", "month for latest",
   ]
+}
+
+test "a month or a year is dropped just for a claim over the same dates that says as much" {
+  set_time_limit(120s)
+  var fates = Set<Text>()
+  for seed in 0..400 {
+    sample = made_up.yearly_sample(u64(seed))
+    fates.extend(check_periods(sample, rank([sample.town], sample.log.today.day_number())))
+  }
+
+  expect fates.has_all(Set.of(["wettest dropped", "wettest kept", "driest dropped", "driest kept"]))
 }

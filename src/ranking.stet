@@ -1,9 +1,11 @@
 // Drops the findings that stronger ones imply, and puts the rest in order of rarity.
 import parallel
+import ./calendar { Period }
 import ./contests { Contest }
 import ./extremes
 import ./findings { Finding, find_all }
 import ./history { Day, Town }
+import ./periods { Quality }
 
 // Returns what's worth saying about the day. Findings that are equally rare keep the towns' order.
 pub fn rank(towns: [Frozen<Town>], today: Day) -> List<Finding> {
@@ -101,22 +103,41 @@ pub fn implies(strong: Finding, weak: Finding) -> Bool {
   says_as_much = match weak.standing {
     :record => strong.standing is :record
     :tied(_) =>
-      strong.standing is :tied(_) and strong.contest is :extreme(..) and covers_all(strong, weak)
+      strong.standing is :tied(_) and strong.contest is not :season(_) and covers_all(strong, weak)
     :since(_) => true
   }
 
-  speaks_for(strong.contest, weak.contest) and says_as_much and beats_all(strong, weak)
+  speaks_for(strong, weak) and says_as_much and beats_all(strong, weak)
 }
 
 // Whether beating a day in one contest means beating it in the other.
-fn speaks_for(strong: Contest, weak: Contest) -> Bool {
-  :extreme(extreme, span, _) = weak else return false
-  match strong {
+fn speaks_for(strong: Finding, weak: Finding) -> Bool {
+  if weak.contest is :period(quality, period) {
+    return speaks_for_period(strong, weak, quality, period)
+  }
+
+  :extreme(extreme, span, _) = weak.contest else return false
+  match strong.contest {
     :extreme(own_extreme, own_span, _) => own_extreme == extreme and own_span == span
     :streak(_) | :period(..) => false
     // If tonight had a frost, it was colder than any night that didn't.
     :season(race) =>
       span == 1 and (race.condition, extreme) is (:frost, :cold_night) | (:hot, :warm_day)
+  }
+}
+
+// A month or a year is spoken for only by a run over the same dates. The leap day can make an
+// earlier one longer or shorter than that run.
+fn speaks_for_period(strong: Finding, weak: Finding, quality: Quality, period: Period) -> Bool {
+  length = period.length(weak.today.last)
+  ends = calendar.earlier_ends(weak.first_day(), weak.today.last)
+  match (strong.contest, quality) {
+    (:extreme(:wet, span, :all_year), :wettest) =>
+      span == length and ends.all(last => period.length(last) == length)
+    // If today's period had no rain, only one that was dry throughout could be as dry.
+    (:streak(:dry), :driest) => strong.today.last - strong.today.first + 1 == length
+      and ends.all(last => period.length(last) >= length)
+    else => false
   }
 }
 
@@ -128,9 +149,15 @@ fn beats_all(strong: Finding, weak: Finding) -> Bool {
   every day in weak.first_day()..weak.today.last { not beats(weak, day) or beats(strong, day) }
 }
 
+// Whether the finding compares today with an occasion that ended on `day`.
 fn covers(finding: Finding, day: Day) -> Bool {
-  finding.first_day() <= day < finding.today.last
-    and finding.contest.covers(day, finding.today.last)
+  today = finding.today.last
+  finding.first_day() <= day < today
+    and if finding.contest is :period(..) {
+      calendar.is_end(day, today)
+    } else {
+      finding.contest.covers(day, today)
+    }
 }
 
 // Whether the finding says that `day` fell short of today.
