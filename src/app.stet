@@ -3,7 +3,7 @@ import text_search
 import ./contests { Topic }
 import ./findings { Finding }
 import ./history { Day, Measure, Town }
-import ./ranking
+import ./ranking { Kinds }
 import ./support { Support }
 import ./wording
 
@@ -16,6 +16,7 @@ pub type App {
   // What the list is narrowed to, if anything.
   pub readonly town: Text? = none,
   pub readonly topic: Topic? = none,
+  pub readonly kinds: Kinds = :all,
   pub readonly selected: Size = 0,
   pub picker: TownPicker? = none,
   // The claim that's open, if one is.
@@ -24,8 +25,8 @@ pub type App {
   // What to print once the screen has closed.
   pub readonly chosen_sentence: Text? = none,
 }
-  // The list is never left over from another day.
-  claim identical(@ranked, rank(@towns, @day))
+  // The list is never left over from another day, or from other kinds of claim.
+  claim identical(@ranked, rank(@towns, @day, @kinds))
   // The claim that's open is the one that's selected, and so the one that would be printed.
   claim if @opened is some(support) {
     narrowed(@ranked, @town, @topic).get(@selected) is some(finding)
@@ -39,23 +40,23 @@ pub data TownPicker { query: Text = "", selected: Size = 0 }
 pub data Unloaded { town: Text, measures: List<Measure> }
 
 pub fn App.new(take towns: List<Frozen<Town>>, day: Day) -> App {
-  ranked = rank(towns, day)
+  ranked = rank(towns, day, :all)
   App { towns, day, ranked }
 }
 
-fn rank(towns: [Frozen<Town>], day: Day) -> List<Frozen<Finding>> {
-  spec findings = ranking.rank(towns, day)
+fn rank(towns: [Frozen<Town>], day: Day, kinds: Kinds) -> List<Frozen<Finding>> {
+  spec findings = ranking.rank(towns, day, kinds)
   claim result.size == findings.size
     and every at, finding in result { identical(finding.value, findings[at]) }
 
-  ranking.rank(towns, day).map(finding => Frozen.of(finding))
+  ranking.rank(towns, day, kinds).map(finding => Frozen.of(finding))
 }
 
 // Returns the findings that the narrowing lets through, rarest first.
 pub fn App.listed(self) -> List<Frozen<Finding>> {
   claim every at in 1..result.size { result[at - 1].rarity >= result[at].rarity }
-  claim every finding in result { ranking.rank(@towns, @day).has(finding.value) }
-  claim every finding in ranking.rank(@towns, @day) {
+  claim every finding in result { ranking.rank(@towns, @day, @kinds).has(finding.value) }
+  claim every finding in ranking.rank(@towns, @day, @kinds) {
     (any listed in result { listed.value == finding })
       == ((@town is none or @town == finding.town.name)
         and (@topic is none or @topic == finding.contest.topic()))
@@ -87,6 +88,11 @@ pub fn App.narrow_to_town(edit self, take town: Text?) {
   (@town, @selected, @opened, @picker) = (town, 0, none, none)
 }
 
+pub fn App.toggle_months_and_years(edit self) {
+  kinds: Kinds = if @kinds is :all { :months_and_years } else { :all }
+  (@kinds, @ranked, @selected, @opened) = (kinds, rank(@towns, @day, kinds), 0, none)
+}
+
 // Returns the picker's rows, in which none stands for all towns.
 pub fn App.town_choices(self, query: Str) -> List<Text?> {
   var choices: List<Text?> = if query.is_empty() { [none] } else { [] }
@@ -100,7 +106,7 @@ pub fn App.town_choices(self, query: Str) -> List<Text?> {
 // A morning broadcast needs yesterday's high.
 pub fn App.step_day(edit self, days: Int) {
   day = Day.of(@day + days) else return
-  (@day, @ranked, @selected, @opened) = (day, rank(@towns, day), 0, none)
+  (@day, @ranked, @selected, @opened) = (day, rank(@towns, day, @kinds), 0, none)
 }
 
 pub fn App.open(edit self) {

@@ -7,18 +7,24 @@ import ./findings { Finding, find_all }
 import ./history { Day, Town }
 import ./periods { Quality }
 
+// Which kinds of claim are ranked.
+pub type Kinds = all | months_and_years
+
+pub fn Kinds.include(self, contest: Contest) -> Bool { self is :all or contest is :period(..) }
+
 // Returns what's worth saying about the day. Findings that are equally rare keep the towns' order.
-pub fn rank(towns: [Frozen<Town>], today: Day) -> List<Finding> {
+pub fn rank(towns: [Frozen<Town>], today: Day, kinds: Kinds = :all) -> List<Finding> {
   claim every at in 1..result.size { result[at - 1].rarity >= result[at].rarity }
 
   // It has each town's strongest findings, once each, and nothing else.
-  claim is_permutation(result, towns.flat_map(town => strongest_in(town, today)))
+  claim is_permutation(result, towns.flat_map(town => strongest_in(town, today, kinds)))
   claim every listed in result { towns.has(listed.town) and listed.today.last == today }
+  claim every listed in result { kinds.include(listed.contest) }
 
-  // No finding is lost, unless one that's listed for the same town implies it.
+  // No finding of those kinds is lost, unless one that's listed for the same town implies it.
   claim every town in towns {
     every found in find_all(town, today) {
-      any listed in result {
+      not kinds.include(found.contest) or any listed in result {
         listed.town == town and (listed == found or implies(listed, found))
       }
     }
@@ -27,38 +33,43 @@ pub fn rank(towns: [Frozen<Town>], today: Day) -> List<Finding> {
   claim every a in result {
     every b in result { not identical(a.town, b.town) or a == b or not implies(a, b) }
   } by {
-    prove not identical(a.town, b.town) or strongest_in(a.town, today).has(b)
-    prove strongest_in(a.town, today).has(a)
+    prove not identical(a.town, b.town) or strongest_in(a.town, today, kinds).has(b)
+    prove strongest_in(a.town, today, kinds).has(a)
   }
 
-  by_town = parallel.map(towns, town => strongest_in(town, today))
+  by_town = parallel.map(towns, town => strongest_in(town, today, kinds))
   var ranked = by_town.flat_map(findings => findings)
-  prove identical(ranked, towns.flat_map(town => strongest_in(town, today))) by {
-    flat_map_same(by_town, findings => findings, towns, town => strongest_in(town, today))
+  prove identical(ranked, towns.flat_map(town => strongest_in(town, today, kinds))) by {
+    flat_map_same(by_town, findings => findings, towns, town => strongest_in(town, today, kinds))
   }
 
   ranked.sort_by(finding => -finding.rarity)
   prove every town in towns {
-    every kept in strongest_in(town, today) {
+    every kept in strongest_in(town, today, kinds) {
       any listed in ranked { identical(listed, kept) }
     }
   }
 
   prove every listed in ranked {
     any town in towns {
-      identical(listed.town, town) and strongest_in(town, today).has(listed)
+      identical(listed.town, town) and strongest_in(town, today, kinds).has(listed)
     }
   }
 
   ranked
 }
 
-fn strongest_in(town: Frozen<Town>, today: Day) -> List<Finding> {
+fn strongest_in(town: Frozen<Town>, today: Day, kinds: Kinds) -> List<Finding> {
   claim every kept in result { identical(kept.town, town) and kept.today.last == today }
-  claim every found in find_all(town, today) { is_accounted_for(found, result) }
+  claim every kept in result { kinds.include(kept.contest) }
+  claim every found in find_all(town, today) {
+    if kinds.include(found.contest) { is_accounted_for(found, result) }
+  }
+
   claim none_implies_another(result)
 
-  strongest(find_all(town, today))
+  // The others go first, so that nothing is dropped for a claim that's hidden.
+  strongest(find_all(town, today).filter(found => kinds.include(found.contest)))
 }
 
 // Takes one town's findings for one day. Of two that imply each other, it keeps the first.

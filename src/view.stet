@@ -104,6 +104,10 @@ fn narrowing_bar(app: App) {
     runs.push(tab(topic.name, app.topic == topic, styles.of_topic(topic)))
   }
 
+  if app.kinds is :months_and_years {
+    runs.extend([Run { text: " " }, tab("months and years only", true, styles.plain)])
+  }
+
   runs.push(Run { text: " in {app.town else "all towns"}" })
   ui.styled_text(runs, wraps: false)
 }
@@ -119,6 +123,7 @@ fn narrowing_keys(edit app: App) {
   }
 
   if ui.is_pressed(:char('a'), help: "all") { app.narrow_to_topic(none) }
+  if ui.is_pressed(:char('m'), help: "month/year") { app.toggle_months_and_years() }
   if ui.is_pressed(:char('[')) { app.step_day(-1) }
   if ui.is_pressed(:char(']')) { app.step_day(1) }
 }
