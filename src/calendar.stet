@@ -53,6 +53,22 @@ pub fn is_end(day: Day, today: Day) -> Bool {
   day == end_in(date_of(day).year, today)
 }
 
+// Any day of a period that's compared is a day that the contest covers.
+pub proof fn covers_its_days(period: Period, last: Day, today: Day) {
+  require is_end(last, today)
+
+  claim every day in period.start(last)..=last { period.covers(day, today) }
+}
+
+// The periods that are compared don't overlap.
+pub proof fn starts_after_earlier_ends(period: Period, earlier: Day, last: Day, today: Day) {
+  require is_end(earlier, today), is_end(last, today), earlier < last
+
+  claim earlier < period.start(last)
+
+  prove date_of(earlier).year < date_of(last).year
+}
+
 // Returns the last day of each earlier period that ended on `first` or later, oldest first.
 pub fn earlier_ends(first: Day, today: Day) -> List<Day> {
   claim every day in result { first <= day < today and is_end(day, today) }
@@ -62,14 +78,25 @@ pub fn earlier_ends(first: Day, today: Day) -> List<Day> {
 
   var ends = List<Day>()
   for year in date_of(first).year..date_of(today).year {
+    invariant every day in first..today {
+      if is_end(day, today) and date_of(day).year < year { ends.has(day) }
+    }
+
     last = end_in(year, today)
     if last >= first { ends.push(last) }
+  }
+
+  prove every day in first..today {
+    if is_end(day, today) { date_of(day).year < date_of(today).year }
   }
 
   ends
 }
 
 fn end_in(year: time.Year, today: Day) -> Day {
+  claim date_of(result).year == year and date_of(result).month == date_of(today).month
+  claim if year == date_of(today).year { result == today }
+
   now = date_of(today)
   day = if ends_its_month(now) { time.days_in_month(year, now.month) } else { now.day }
   Date { year, month: now.month, day }.day_number()

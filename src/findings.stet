@@ -1,4 +1,5 @@
 // Finds what's true of a town's day. The screen calls a finding a claim.
+import ./calendar
 import ./contests { Contest }
 import ./extremes
 import ./history { Day, Town, days_where }
@@ -193,7 +194,19 @@ proof fn filling_in_leaves_the_day(finding: Finding, filled: Town, day: Day) {
           race.condition.holds(filled, day) == race.condition.holds(town, day)
         }
       }
-      :period(..) => {}
+      :period(quality, period) => if calendar.is_end(day, today) {
+        calendar.covers_its_days(period, day, today)
+        if finding.standing is :since(rival) {
+          calendar.starts_after_earlier_ends(period, rival.last, day, today)
+        }
+
+        calendar.starts_after_earlier_ends(period, day, today, today)
+        prove every own in period.start(today)..today + 1 { town.reading(gauge, own) is not none }
+        periods.same_readings_tally_alike(town, filled, gauge, period, today)
+        periods.same_readings_tally_alike(town, filled, gauge, period, day)
+        prove periods.lead(filled, quality, period, day, today)
+          == periods.lead(town, quality, period, day, today)
+      }
     }
   }
 }

@@ -28,6 +28,7 @@ pub table Units | degrees: Str | depth: Str {
 pub type Series { pub readonly first: Day = 0, readings: Deque<Reading?> = Deque() }
   // "Readings that go back to" names a day that was observed.
   claim @readings.is_empty() or @readings[0] is not none
+  claim @readings.is_empty() or Day.of(@first + @readings.size - 1) is not none
 
 pub data Town {
   name: Text,
@@ -83,6 +84,8 @@ pub fn Series.put(edit self, day: Day, reading: Reading) {
       reading_at(@first, @readings.items(), other) == (old self).at(other)
     }
 
+    invariant @readings.is_empty() or Day.of(@first + @readings.size - 1) is not none
+
     invariant day == @first
       or (day > @first and not @readings.is_empty() and @readings[0] is not none)
 
@@ -136,6 +139,7 @@ pub fn Town.first_day(self, gauge: Gauge) -> Day {
 }
 
 fn Town.first_day_with_both(self) -> Day {
+  claim never panics
   claim every day: Day {
     if @reading(:high_and_low, day) is not none {
       result <= day and @reading(:high_and_low, result) is not none

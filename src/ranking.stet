@@ -6,6 +6,7 @@ import ./extremes
 import ./findings { Finding, find_all }
 import ./history { Day, Town }
 import ./periods { Quality }
+import ./streaks
 
 // Which kinds of claim are ranked.
 pub type Kinds = all | months_and_years
@@ -91,8 +92,23 @@ pub fn strongest(findings: [Finding]) -> List<Finding> {
     invariant every done in findings[..at] { is_accounted_for(done, kept) }
 
     if kept.any(other => implies(other, finding)) { continue }
+    prove every other in kept {
+      every done in findings[..at] {
+        if implies(finding, other) and (other == done or implies(other, done)) {
+          implies(finding, done)
+        }
+      }
+    } by {
+      implying_carries_over(finding, other, done)
+    }
+
+    spec before = kept
     kept.retain(other => not implies(finding, other))
     kept.push(finding)
+    prove kept.has(finding)
+    prove every other in before {
+      implies(finding, other) or any still in kept { identical(still, other) }
+    }
   }
 
   kept
@@ -111,6 +127,9 @@ spec fn is_accounted_for(finding: Finding, kept: [Finding]) -> Bool {
 // Whether a viewer who has heard `strong` already knows that the day beat all that `weak` says it
 // did. The warmest day in nine years implies the warmest January day in nine, but not in twenty.
 pub fn implies(strong: Finding, weak: Finding) -> Bool {
+  // A month or a year drops nothing, so every other claim is listed as if they weren't there.
+  claim if strong.contest is :period(..) { not result }
+
   says_as_much = match weak.standing {
     :record => strong.standing is :record
     :tied(_) =>
@@ -143,7 +162,7 @@ fn speaks_for_period(strong: Finding, weak: Finding, quality: Quality, period: P
   length = period.length(weak.today.last)
   ends = calendar.earlier_ends(weak.first_day(), weak.today.last)
   match (strong.contest, quality) {
-    (:extreme(:wet, span, :all_year), :wettest) =>
+    (:extreme(:wet, span, _), :wettest) =>
       span == length and ends.all(last => period.length(last) == length)
     // If today's period had no rain, only one that was dry throughout could be as dry.
     (:streak(:dry), :driest) => strong.today.last - strong.today.first + 1 == length
@@ -184,11 +203,33 @@ fn beats(finding: Finding, day: Day) -> Bool {
   day > rival.last
 }
 
+proof fn implying_carries_over(a: Finding, b: Finding, c: Finding) {
+  claim if implies(a, b) and implies(b, c) { implies(a, c) }
+  claim if implies(a, b) and b == c { implies(a, c) }
+
+  if implies(a, b) and implies(b, c) {
+    prove speaks_for(a, c)
+    prove beats_all(a, c)
+    if c.standing is :tied(_) { prove covers_all(a, c) }
+  }
+}
+
+// Whether `other` has the frost, the hot day or the dry spell that the finding says today had. A
+// dry spell is the driest that there can be only because no rainfall is below zero.
+spec fn has_the_same_today(finding: Finding, other: Town) -> Bool {
+  match finding.contest {
+    :season(race) => race.condition.holds(other, finding.today.last)
+    :streak(:dry) => streaks.holds_throughout(other, :dry, finding.today.first, finding.today.last)
+      and every day: Int { (other.rain.at(day) else 0) >= 0 }
+    else => true
+  }
+}
+
 // In any history at all in which the strong claim is true, so is the weak one.
 pub proof fn what_is_implied_follows(strong: Finding, weak: Finding, other: Town) {
   require strong.town == weak.town and strong.today.last == weak.today.last
   require implies(strong, weak)
-  require if strong.contest is :season(race) { race.condition.holds(other, strong.today.last) }
+  require has_the_same_today(strong, other)
 
   claim if strong.stands_in(other) { weak.stands_in(other) }
 
@@ -202,7 +243,7 @@ pub proof fn what_is_implied_follows(strong: Finding, weak: Finding, other: Town
 proof fn refuting_one_refutes_the_other(strong: Finding, weak: Finding, other: Town, day: Day) {
   require strong.town == weak.town and strong.today.last == weak.today.last
   require implies(strong, weak)
-  require if strong.contest is :season(race) { race.condition.holds(other, strong.today.last) }
+  require has_the_same_today(strong, other)
   require weak.first_day() <= day < weak.today.last, weak.is_refuted(other, day)
 
   claim strong.first_day() <= day and strong.is_refuted(other, day)
@@ -210,10 +251,49 @@ proof fn refuting_one_refutes_the_other(strong: Finding, weak: Finding, other: T
   prove if beats(weak, day) { beats(strong, day) }
   prove covers(strong, day)
 
-  if strong.contest is :season(_) and weak.contest is :extreme(extreme, _, _) {
+  if strong.contest is :season(race) and weak.contest is :extreme(extreme, _, _) {
+    prove race.condition.holds(other, weak.today.last)
     extremes.one_day_scores_its_reading(other.series(extreme.measure), extreme, day)
     extremes.one_day_scores_its_reading(other.series(extreme.measure), extreme, weak.today.last)
+    prove weak.contest.is_reached(other, day, weak.today)
+    prove race.condition.holds(other, day)
+  }
+
+  if weak.contest is :period(quality, period) {
+    a_run_does_as_well(strong, weak, quality, period, other, day)
   }
 
   prove strong.contest.is_reached(other, day, strong.today)
+}
+
+// If an earlier month or year did as well as today's, so did the run of days that ended with it.
+proof fn a_run_does_as_well(
+  strong: Finding,
+  weak: Finding,
+  quality: Quality,
+  period: Period,
+  other: Town,
+  day: Day,
+) {
+  require weak.contest == :period(quality, period) and strong.today.last == weak.today.last
+  require speaks_for_period(strong, weak, quality, period), has_the_same_today(strong, other)
+  require weak.first_day() <= day < weak.today.last
+  require weak.contest.is_reached(other, day, weak.today), covers(strong, day)
+
+  claim strong.contest.is_reached(other, day, strong.today)
+  claim if weak.contest.is_exceeded(other, day, weak.today) {
+    strong.contest.is_exceeded(other, day, strong.today)
+  }
+
+  today = weak.today.last
+  prove calendar.earlier_ends(weak.first_day(), today).has(day)
+  if strong.contest is :extreme(_, span, _) {
+    periods.rain_is_a_windows(other, period, span, today)
+    periods.rain_is_a_windows(other, period, span, day)
+  } else {
+    periods.no_rain_is_dry(other, period, today)
+    periods.no_rain_is_dry(other, period, day)
+    prove periods.total_of(other, :only(:rain), period, today) == 0
+    prove streaks.holds_throughout(other, :dry, period.start(day), day)
+  }
 }

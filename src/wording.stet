@@ -202,11 +202,12 @@ pub fn amount(finding: Finding, occasion: Occasion) -> Text {
       :extreme(:wet, _, _) | :period(:wettest | :driest, _) => result
         == quantity(total, :rain, finding.town.units)
           + if occasion.is_partial { " or more" } else { "" }
-      :extreme(..) | :season(_) => result == quantity(
-        if day_count == 1 { total } else { mean(total, day_count) },
-        :high,
-        finding.town.units,
-      )
+      :extreme(..) | :season(_) => finding.contest.gauge() is :only(measure)
+        and result == quantity(
+          if day_count == 1 { total } else { mean(total, day_count) },
+          measure,
+          finding.town.units,
+        )
     }
   }
 
@@ -214,6 +215,11 @@ pub fn amount(finding: Finding, occasion: Occasion) -> Text {
   units = finding.town.units
   prove if is_real and finding.contest is :extreme(extreme, span, _) {
     total == extreme.sign * score and (extreme is :wet or day_count == span)
+  }
+
+  proof if is_real and finding.contest is :period(quality, period) {
+    periods.total_is_of_its_own_days(finding.town.value, quality, period, occasion)
+    prove total == periods.total_of(finding.town.value, quality.gauge, period, occasion.last)
   }
 
   match finding.contest {
