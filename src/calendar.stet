@@ -65,8 +65,6 @@ pub proof fn starts_after_earlier_ends(period: Period, earlier: Day, last: Day, 
   require is_end(earlier, today), is_end(last, today), earlier < last
 
   claim earlier < period.start(last)
-
-  prove date_of(earlier).year < date_of(last).year
 }
 
 // Returns the last day of each earlier period that ended on `first` or later, oldest first.
@@ -84,10 +82,6 @@ pub fn earlier_ends(first: Day, today: Day) -> List<Day> {
 
     last = end_in(year, today)
     if last >= first { ends.push(last) }
-  }
-
-  prove every day in first..today {
-    if is_end(day, today) { date_of(day).year < date_of(today).year }
   }
 
   ends

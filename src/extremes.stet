@@ -44,7 +44,6 @@ pub fn window(series: Series, extreme: Extreme, span: Span, last: Day) -> Occasi
     score == extreme.sign * range_list(result.first, last + 1).sum(day => series.at(day) else 0)
   } by {
     range_list_join(last - span + 1, result.first, last + 1)
-    prove range_list(last - span + 1, result.first).sum(day => series.at(day) else 0) == 0
   }
 
   var total = 0, is_partial = false

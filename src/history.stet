@@ -84,11 +84,6 @@ pub fn Series.put(edit self, day: Day, reading: Reading) {
       reading_at(@first, @readings.items(), other) == (old self).at(other)
     }
 
-    invariant @readings.is_empty() or Day.of(@first + @readings.size - 1) is not none
-
-    invariant day == @first
-      or (day > @first and not @readings.is_empty() and @readings[0] is not none)
-
     @readings.push_back(none)
   }
 

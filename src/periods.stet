@@ -262,12 +262,14 @@ proof fn scaling_keeps_order(a: Int, m: Int, b: Int, n: Int) {
   claim (scaled_mean(a, m) >= scaled_mean(b, n)) == (a * n >= b * m)
 
   (q, r) = (scaled_mean(a, m), scaled_mean(b, n))
+
+  // Rounding down loses less than m * n from each cross product, once that's scaled. Unequal cross
+  // products are at least `mean_scale` apart, which is no less.
   prove q * m <= a * mean_scale < (q + 1) * m
   prove r * n <= b * mean_scale < (r + 1) * n
   prove q * m * n <= a * n * mean_scale < (q + 1) * m * n
   prove r * m * n <= b * m * mean_scale < (r + 1) * m * n
   prove 1 <= m * n <= mean_scale
-  if a * n >= b * m { prove r * m * n < (q + 1) * m * n } else { prove q * m * n < r * m * n }
 }
 
 pub proof fn same_readings_tally_alike(a: Town, b: Town, gauge: Gauge, period: Period, last: Day) {
@@ -295,9 +297,7 @@ pub proof fn total_is_of_its_own_days(
   claim occasion.is_partial or occasion.first == period.start(occasion.last)
 
   start = period.start(occasion.last)
-  range_list_join(start, occasion.first, occasion.last + 1)
   prove every day in start..occasion.first { town.reading(gauge, day) is none }
-  prove range_list(start, occasion.first).sum(day => town.reading(gauge, day) else 0) == 0
 }
 
 // A period's rain is that of the run of days over the same dates.

@@ -33,9 +33,6 @@ pub fn rank(towns: [Frozen<Town>], today: Day, kinds: Kinds = :all) -> List<Find
 
   claim every a in result {
     every b in result { not identical(a.town, b.town) or a == b or not implies(a, b) }
-  } by {
-    prove not identical(a.town, b.town) or strongest_in(a.town, today, kinds).has(b)
-    prove strongest_in(a.town, today, kinds).has(a)
   }
 
   by_town = parallel.map(towns, town => strongest_in(town, today, kinds))

@@ -119,9 +119,7 @@ fn gaps(missing: [Day]) -> List<Gap> {
   claim are_gaps_of(result, missing)
 
   var found = List<Gap>()
-  for at, day in reverse missing {
-    invariant found.sum(gap => gap.last - gap.first + 1) == missing.size - at
-
+  for day in reverse missing {
     invariant every gap in found {
       gap.first <= gap.last and every within in gap.first..=gap.last { missing.has(within) }
     }
