@@ -2,7 +2,7 @@
 
 ## Open questions
 - Should a dry spell drop the driest month or year? It does, when the spell has exactly the period's dates: "Longest dry spell on record", from 1 to 30 April, leaves no room for an April as dry. The ticket's only example is the wettest 30 days, but rule 5 asks for this too. `m` lists the April either way.
-- On 28 February 2026, is February 2020 five years back or six? It's "in five years", since the usual rule counts whole years from the day that the rival ended, which was the 29th. That understates it by a day short of a year.
+- On 28 February 2026, is February 2020 five years back or six? It's "in five years", since the usual rule counts whole years from the day that the rival ended, which was the 29th. That's true, but a viewer would say six.
 
 ## Rules that always hold
 They cover every kind of claim, with `m` on or off.

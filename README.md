@@ -18,6 +18,7 @@ Press `p`, and it prints:
 | `p` | Quit and print the claim's sentence. `> line.txt` captures just that |
 | `t` | Narrow to a town |
 | `h` `c` `r` `a` | Narrow to heat, cold or rain, or show all three |
+| `m` | Narrow to the claims about months and years, or stop doing so. It combines with the town and the topic |
 | `[` `]` | Go to the day before, or the day after |
 | `q` | Quit |
 
@@ -48,18 +49,29 @@ It has three limits, each of which can make a false claim with no warning:
 - The warmest, coldest and wettest three and seven days, and the wettest 30.
 - The longest hot spell, run of frosts, dry spell and wet spell.
 - A season's earliest and latest frost, and hot day.
+- The warmest, coldest, wettest and driest month and year so far, against the same dates in every earlier year. Rain is the total, and temperature is the mean of all the highs and lows.
 
-A rarity of "1 in 3,000" means that the claim stands above about 3,000 observed days. [NOTES.md](NOTES.md) has the finer rules.
+A rarity of "1 in 3,000" means that the claim stands above about 3,000 observed days. Each earlier "start to March" counts as one day, and each whole March as 31. [NOTES.md](NOTES.md) has the finer rules.
+
+### When a month or a year is withheld
+The list gives no reason for leaving one out. There's no such claim:
+- Before the 7th for the month, or before 1 February for the year.
+- If any day of this month or year so far lacks its reading. For temperature, a day needs both its high and its low. So one missing day rules out that town's year for the rest of it.
+- If it's the warmest, coldest or driest, and would reach across a **nearly whole** period whose observed days' mean or total equaled or outdid today's. A period is nearly whole if it lacks some of its days, but at most a tenth, counting any before the first reading. So a warmer year that lacks one day doesn't let this one pass for a record. A record, even a tied one, reaches across every earlier year.
+
+A period that lacks more than a tenth withholds nothing, and the sentence counts its missing days. A period with any gap can be named only as the rival of a wettest claim, when its observed rain is enough.
 
 ## What's proved
 The proofs start from the parsed readings, and end at the text of the sentence. They're about calls that return, so they don't rule out a crash.
 
-**Every claim,** whether it's about a day, a run of days, a streak or a season:
-- A tie is never a new record, and a tied record was never exceeded. "Since" names the most recent occasion that equaled or exceeded today. For an earliest or latest frost or hot day, that's the first or last of its season. A run of temperatures with a missing day isn't compared.
+**Every claim,** whether it's about a day, a run of days, a streak, a season, a month or a year:
+- A tie is never a new record, and a tied record was never exceeded. "Since" names the most recent occasion that equaled or exceeded today. For an earliest or latest frost or hot day, that's the first or last of its season. A run of temperatures with a missing day isn't compared, and nor is a month or a year with one, except for the wettest.
 - It counts each missing day that it reaches across, once, and no other. Days before the town's first reading don't count. No reading for any other gap could make it false.
 - A missing day never extends a streak, whether it's today's or its rival.
+- A month or a year has a reading for each of its own days, and is compared with the same dates in earlier years, by exact means or totals.
+- No warmest, coldest or driest month or year, or start to one, reaches across a nearly whole period that did as well on its observed days.
 
-These take as given which reading each contest uses and whether high or low wins, the thresholds, which days share today's month or date, and the month in which a town's season starts. Those are only tested.
+These take as given which reading each contest uses and whether high or low wins, the thresholds, which days share today's month, date or period, the day on which a month or a year starts to count, and the month in which a town's season starts. Those are only tested.
 
 **The sentence:**
 - It says "ties" for a tie, as the headline does. It gives the count of missing days whenever there are any.
@@ -67,11 +79,11 @@ These take as given which reading each contest uses and whether high or low wins
 - A figure comes from the readings on those dates, and a mean is right to the nearest hundredth.
 - "In nine years" counts whole years since the rival ended, here and in the headline, so it's never overstated.
 
-The superlative's name, the words around a figure, the digits and unit of a temperature or a rainfall, the month that the readings go back to, and the short dates on the screen are only tested.
+The superlative's name, including whether it's a "start to", the words around a figure, the digits and unit of a temperature or a rainfall, the month that the readings go back to, and the short dates on the screen are only tested.
 
 **The list:**
-- It has just the strongest of the claims that were found for the day on the screen, narrowed to the town and the topic, rarest first. That every claim which qualifies is found, its topic and its rarity are only tested.
-- A claim is dropped only for a listed one about the same town that implies it. It then really follows: it's true in any history in which that one is, given the same frost or hot day today.
+- It has just the strongest of the claims that were found for the day on the screen, narrowed to the town and the topic, and by `m`, rarest first. That every claim which qualifies is found, its topic and its rarity are only tested.
+- A claim is dropped only for a listed one about the same town that implies it. It then really follows: it's true in any history in which that one is, given the same frost, hot day or dry spell today, and no rainfall below zero. A month or a year drops no claim, and with `m` on, none is dropped for one that's hidden.
 - No listed claim implies another, by the program's own test of implying. That this test misses no case is only tested.
 - The sentence that's chosen is the selected claim's, and a claim that's open is the selected one. The keys, the drawing and the printing are only tested.
 
@@ -85,6 +97,8 @@ The superlative's name, the words around a figure, the digits and unit of a temp
 These run on made-up histories in °C and mm, from both hemispheres, that are full of ties and gaps:
 - A slow model lists the contests and chooses the seasons for itself. It checks each claim's rival, gaps and rarity, and the rows that it opens into (src/model.tests).
 - Each headline and sentence is written again from the readings (src/read_aloud.tests).
-- Corrections to each past reading are tried, to see that a claim is dropped just when it follows from another (src/implying.tests).
+- Corrections to each past reading are tried, to see that a claim is dropped just when it follows from another (src/implying.tests). For a month or a year, that test goes through the earlier years instead.
 
-Drawn rows check that files are joined without losing or moving a reading, and refused at the first row that clashes with another. Drawn keys check that `p` chooses the sentence on the screen. Drawn closures check that no season splits a winter. Examples check the refusals, the thresholds, US units and the screens. Thousands of window sizes check that the sentence is whole or absent. Scripts run the built program on the sample towns in small windows, and on 24 towns of 150 years. Nothing has been run on a real station's file.
+Months and years have histories of their own for all three, with leap days, and gaps of about a tenth of a period.
+
+Drawn rows check that files are joined without losing or moving a reading, and refused at the first row that clashes with another. Drawn keys check that `p` chooses the sentence on the screen. Drawn closures check that no season splits a winter. Examples check the refusals, the thresholds, US units and the screens. Thousands of window sizes check that the sentence is whole or absent. Scripts run the built program on the sample towns, in small windows and with `m` on, and on 24 towns of 150 years. Nothing has been run on a real station's file.
