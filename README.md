@@ -68,7 +68,7 @@ The proofs start from the parsed readings, and end at the text of the sentence. 
 - A tie is never a new record, and a tied record was never exceeded. "Since" names the most recent occasion that equaled or exceeded today. For an earliest or latest frost or hot day, that's the first or last of its season. A run of temperatures with a missing day isn't compared, and nor is a month or a year with one, except for the wettest.
 - It counts each missing day that it reaches across, once, and no other. Days before the town's first reading don't count. No reading for any other gap could make it false.
 - A missing day never extends a streak, whether it's today's or its rival.
-- A month or a year has a reading for each of its own days, and is compared with the same dates in earlier years, by exact means or totals.
+- Today's month or year has a reading for each of its days, and is compared with the same dates in earlier years, by exact means or totals.
 - No warmest, coldest or driest month or year, or start to one, reaches across a nearly whole period that did as well on its observed days.
 
 These take as given which reading each contest uses and whether high or low wins, the thresholds, which days share today's month, date or period, the day on which a month or a year starts to count, and the month in which a town's season starts. Those are only tested.
