@@ -1,8 +1,9 @@
 # Notes
 
 ## Open questions
-- Should a dry spell drop the driest month or year? It does, when the spell has exactly the period's dates: "Longest dry spell on record", from 1 to 30 April, leaves no room for an April as dry. The ticket's only example is the wettest 30 days, but rule 5 asks for this too. `m` lists the April either way.
-- On 28 February 2026, is February 2020 five years back or six? It's "in five years", since the usual rule counts whole years from the day that the rival ended, which was the 29th. That's true, but a viewer would say six.
+The placing's ticket doesn't mention gaps, but a placing speaks of every reading back to the first, and not just those since the rival. So rules 3 and 10 apply to all of that.
+- Should a placing be given across missing readings? It is, and "although readings are missing for…" then counts those before the rival too, as the Gaps column and the open claim do. The other way is to leave the placing out, but one lost day would then cost a town its placings for good.
+- Should a warmest, coldest or driest month or year be placed, if a nearly whole one from before its rival did as well? It isn't, since "second warmest" might really be third. The claim is listed without its placing.
 
 ## Rules that always hold
 They cover every kind of claim, with `m` on or off.
@@ -18,6 +19,9 @@ They cover every kind of claim, with `m` on or off.
 9. The sentence on the screen is whole or absent, at any window size.
 10. No warmest, coldest or driest month or year, or start to one, reaches across a nearly whole period that did as well on its observed days.
 11. A claim about a month or a year never drops or changes another kind of claim.
+12. A placing is never better or worse than the readings in the files bear out.
+13. A shared place is always called joint, and no other is.
+14. A placing plays no part in which claims are listed or dropped, or in their headlines, rarity or order.
 
 ## Other rules
 **Comparing**
@@ -31,7 +35,7 @@ They cover every kind of claim, with `m` on or off.
 - A frost is a low of 0°C or 32°F or less. A hot day reaches 30°C or 90°F. A wet day has any measurable rain. A streak is at least three days long.
 - The frost season starts on 1 July, and the hot season on 1 January. They swap for a town whose Julys are colder than its Januaries, going by its lows for frosts and its highs for hot days. If either month was never observed, the town gets no such earliest or latest claim.
 - "Earliest" is claimed only in a season's first half, and "latest" only in its second. Either has to beat a season that was observed, and the same calendar date is a tie.
-- "In nine years" is rounded down. Under two years, the claim gives only the date.
+- "In nine years" is rounded down. For a month or a year it's the difference between the two years, so from 28 February 2026, February 2020 is six years back. Under two years, the claim gives only the date.
 
 **Months and years**
 - A period runs from the first day of the month or the year to the day on the screen, and is compared with the same dates in every earlier year. On the last day of February, every year's period runs to the end of February. 28 February in a leap year is still a "start to February".
@@ -41,8 +45,13 @@ They cover every kind of claim, with `m` on or off.
 - A past period is nearly whole if it lacks some of its days, but at most a tenth. Days before the first reading count toward the tenth, though they aren't gaps. A tied record reaches across every earlier period, so a nearly whole one withholds it even from before the tie.
 - For rarity, a fully observed period counts as one day under a "start to", and as its own number of days under a whole month or year. Any other counts for nothing.
 
+**Placings**
+- A "since" claim about one day, a month or a year, or the start to one, gives its place if that's second to fifth. Runs of days, streaks and seasons get none.
+- The place is one more than the number of earlier occasions that exceeded today's, and it's joint if one equaled it. They're judged as the claim's rivals are, so a month with a gap counts only for the wettest, by its observed rain.
+- The claim's own readings must go back ten whole years from the day on the screen. Ten years from 29 February are up on 1 March.
+
 **Gaps and implied claims**
-- A record, or a tied one, reaches back to the town's first reading of that measure. Days before that aren't gaps.
+- A record, a tied one or a claim with a placing reaches back to the town's first reading of that measure. Days before that aren't gaps.
 - A gap counts only if the claim compares that day. A missing July day is no gap in the warmest January day.
 - One claim implies another if it says that today beat every day that the other does, by the same measure. A record is dropped only for another record, and a tie only for another tie. The wettest three days don't imply the wettest day.
 - A season's claim can imply one about the coldest night or the warmest day, but is never dropped itself. The latest frost says that none followed its rival that season, and the earliest says nothing of the rest of its rival's season.
