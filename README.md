@@ -77,7 +77,7 @@ These take as given which reading each contest uses and whether high or low wins
 - It says "ties" for a tie, as the headline does. It gives the count of missing days whenever there are any.
 - It opens with today's dates and figure, and the dates and figure after "since" are the rival's.
 - A figure comes from the readings on those dates, and a mean is right to the nearest hundredth.
-- "In nine years" counts whole years since the rival ended, here and in the headline, so it's never overstated.
+- "In nine years" counts whole years since the rival ended, here and in the headline, so it's never overstated. For a month or a year, it's the difference between the two years.
 
 The superlative's name, including whether it's a "start to", the words around a figure, the digits and unit of a temperature or a rainfall, the month that the readings go back to, and the short dates on the screen are only tested.
 

@@ -106,9 +106,11 @@ fn phrases(contest: Contest, today: Date) -> (Text, Text) {
   }
 }
 
-// Counts the anniversaries. That of 29 February is on 1 March in other years.
-fn years_since(rival: Occasion, today: Date) -> Int {
+// Counts the anniversaries, except for a month or a year. That of 29 February is on 1 March in
+// other years.
+fn years_since(contest: Contest, rival: Occasion, today: Date) -> Int {
   then = date_of(rival.last)
+  if contest is :period(..) { return today.year - then.year }
   var years = 0
   for year in then.year + 1..=today.year {
     anniversary = Date.of(year, then.month, then.day) else Date { year, month: 3, day: 1 }
@@ -140,7 +142,7 @@ fn expected_words(log: Log, found: Finding) -> (Text, Text) {
       }
 
       since = "since {feat}{dates(rival, " to ", "%B")}"
-      years = years_since(rival, log.today)
+      years = years_since(found.contest, rival, log.today)
       if years < 2 {
         ("{title} since {dates(rival, "–", "%b")}", "its {name} {since}")
       } else {

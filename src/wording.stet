@@ -18,7 +18,7 @@ pub fn headline(finding: Finding) -> Text {
   claim if finding.standing is :record { result == "{name} on record" }
   claim if finding.standing is :tied(_) { result.starts_with("Ties the ") }
   claim if finding.standing is :since(rival) {
-    years = whole_years(rival.last, finding.today.last)
+    years = years_back(finding, rival)
     result
       == if years >= 2 {
         "{name} in {number(years)} years"
@@ -32,7 +32,7 @@ pub fn headline(finding: Finding) -> Text {
     :record => "{capitalized(title)} on record"
     :tied(_) => "Ties the {title} on record"
     :since(rival) => {
-      reach = in_years(rival, finding.today) else "since {short_range(rival.first, rival.last)}"
+      reach = in_years(finding, rival) else "since {short_range(rival.first, rival.last)}"
       "{capitalized(title)} {reach}"
     }
   }
@@ -61,7 +61,7 @@ pub fn sentence(finding: Finding) -> Text {
 
   // The years are counted from the rival, and the figure and dates after "since" are the rival's.
   claim if finding.standing is :since(rival) {
-    years = whole_years(rival.last, finding.today.last)
+    years = years_back(finding, rival)
     reach = if years >= 2 { " in {number(years)} years," } else { "" }
     figure = if finding.contest is :season(_) { "" } else { "the {amount(finding, rival)} of " }
     result == "{opening(finding)}, its {name}{reach} since {figure}{dates(rival)}{ending}"
@@ -96,7 +96,7 @@ fn comparison(finding: Finding) -> Text {
     :tied(rival) =>
       "which ties its {title} on record, last reached {when(rival)}, {extent(finding)}"
     :since(rival) => {
-      reach = if in_years(rival, finding.today) is some(years) { " {years}," } else { "" }
+      reach = if in_years(finding, rival) is some(years) { " {years}," } else { "" }
       feat = if finding.contest is :season(_) { "" } else { "the {amount(finding, rival)} of " }
       "its {title}{reach} since {feat}{dates(rival)}"
     }
@@ -104,9 +104,18 @@ fn comparison(finding: Finding) -> Text {
 }
 
 // It's none for less than two years.
-fn in_years(rival: Occasion, today: Occasion) -> Text? {
-  years = whole_years(rival.last, today.last)
+fn in_years(finding: Finding, rival: Occasion) -> Text? {
+  years = years_back(finding, rival)
   if years < 2 { none } else { "in {number(years)} years" }
+}
+
+// A month or a year goes by its year alone, so a February that ended on the 29th is no nearer.
+fn years_back(finding: Finding, rival: Occasion) -> Int {
+  if finding.contest is :period(..) {
+    date_of(finding.today.last).year - date_of(rival.last).year
+  } else {
+    whole_years(rival.last, finding.today.last)
+  }
 }
 
 fn whole_years(earlier: Day, later: Day) -> Int {

@@ -136,8 +136,12 @@ test "a wetter month that began before the readings is dated from the first of t
       + "since the 111 mm or more of 10 to 31 May 2015."
 }
 
-test "years are counted from 29 February as usual, and so aren't overstated" {
-  changes = ["rain 2020-02-01 90", "rain 2026-02-01 9"]
+test "a month or a year counts the difference in years from 29 February, and a day doesn't" {
+  changes = ["rain 2020-02-29 90", "rain 2026-02-28 9"]
   expect period_words(:period(:wettest, :month), "2026-02-28", changes)?.0
-    == "Wettest February in five years"
+    == "Wettest February in six years"
+  expect period_words(:extreme(:wet, 1, :month), "2026-02-28", changes)?.0
+    == "Wettest February day in five years"
+  expect period_words(:period(:wettest, :month), "2026-02-28", changes + ["rain 2024-02-29 90"])?.0
+    == "Wettest February in two years"
 }
