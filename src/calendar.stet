@@ -1,4 +1,5 @@
-// The months and years that a claim can be about. A period is known by its last day.
+// The months and years that a claim can be about, and how years are counted. A period is known by
+// its last day.
 import time { Date }
 import ./history { Day, date_of }
 
@@ -97,3 +98,21 @@ fn end_in(year: time.Year, today: Day) -> Day {
 }
 
 fn ends_its_month(date: Date) -> Bool { date.day == time.days_in_month(date.year, date.month) }
+
+pub fn whole_years(earlier: Day, later: Day) -> Int {
+  // That many anniversaries have come, and no more.
+  claim has_come(date_of(earlier), result, date_of(later))
+  claim not has_come(date_of(earlier), result + 1, date_of(later))
+
+  // The reach is never overstated, as someone who counts the days can see.
+  claim if result >= 0 { later - earlier >= 365 * result }
+
+  (then, now) = (date_of(earlier), date_of(later))
+  now.year - then.year - if (now.month, now.day) < (then.month, then.day) { 1 } else { 0 }
+}
+
+// Whether a date's anniversary, `years` on, is `now` or earlier.
+spec fn has_come(date: Date, years: Int, now: Date) -> Bool {
+  (date.year + years) * 10_000 + date.month * 100 + date.day
+    <= now.year * 10_000 + now.month * 100 + now.day
+}

@@ -1,5 +1,6 @@
 // Puts findings into words.
 import time
+import ./calendar
 import ./conditions { Condition, hot_threshold }
 import ./contests { Contest }
 import ./extremes { Extreme }
@@ -114,26 +115,8 @@ fn years_back(finding: Finding, rival: Occasion) -> Int {
   if finding.contest is :period(..) {
     date_of(finding.today.last).year - date_of(rival.last).year
   } else {
-    whole_years(rival.last, finding.today.last)
+    calendar.whole_years(rival.last, finding.today.last)
   }
-}
-
-fn whole_years(earlier: Day, later: Day) -> Int {
-  // That many anniversaries have come, and no more.
-  claim has_come(date_of(earlier), result, date_of(later))
-  claim not has_come(date_of(earlier), result + 1, date_of(later))
-
-  // The reach is never overstated, as someone who counts the days can see.
-  claim if result >= 0 { later - earlier >= 365 * result }
-
-  (then, now) = (date_of(earlier), date_of(later))
-  now.year - then.year - if (now.month, now.day) < (then.month, then.day) { 1 } else { 0 }
-}
-
-// Whether a date's anniversary, `years` on, is `now` or earlier.
-spec fn has_come(date: time.Date, years: Int, now: time.Date) -> Bool {
-  (date.year + years) * 10_000 + date.month * 100 + date.day
-    <= now.year * 10_000 + now.month * 100 + now.day
 }
 
 fn superlative(finding: Finding) -> Text {
