@@ -72,6 +72,9 @@ table topic_of(condition: Condition) -> Topic {
   :dry or :wet => :rain
 }
 
+// Whether its claims can give a placing.
+pub fn Contest.has_places(self) -> Bool { self is :extreme(_, 1, _) | :period(..) }
+
 // Whether the reading on `day` has any bearing on how today does in this contest.
 pub fn Contest.covers(self, day: Day, today: Day) -> Bool {
   match self {

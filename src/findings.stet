@@ -4,10 +4,13 @@ import ./contests { Contest }
 import ./extremes
 import ./history { Day, Town, days_where }
 import ./periods
-import ./standing { Occasion, Standing, judge, rarity }
+import ./standing { Lineup, Occasion, Placing, Standing, judge, place_among, rarity }
 
 // Anything commoner than one day in this many isn't worth saying.
 const min_rarity = 10
+
+// A placing needs readings that go back this far.
+const min_years_to_place = 10
 
 // The claims hold of every finding there is, so whatever is listed, opened or printed is true of
 // the town's readings.
@@ -16,6 +19,8 @@ pub type Finding {
   pub readonly contest: Contest,
   pub readonly today: Occasion,
   pub readonly standing: Standing,
+  // Its place on record, if it says "since" and came near the top.
+  pub readonly placing: Placing?,
   // About one day in this many brings a finding as strong.
   pub readonly rarity: Int,
   // The days that it reaches across and that have no reading, oldest first.
@@ -123,13 +128,31 @@ pub fn assess(town: Frozen<Town>, contest: Contest, today: Day) -> Finding? {
     return none
   }
 
+  placing = placing_of(town.value, contest, lineup)
   missing = days_where(
     start,
     today,
     day => town.value.reading(gauge, day) is none and contest.covers(day, today),
   )
   prove missing == missing_days(town.value, contest, start, today)
-  Finding { town, contest, today: lineup.today, standing, rarity: one_in, missing }
+  Finding { town, contest, today: lineup.today, standing, placing, rarity: one_in, missing }
+}
+
+fn placing_of(town: Town, contest: Contest, lineup: Lineup) -> Placing? {
+  (first, today) = (town.first_day(contest.gauge()), lineup.today.last)
+  if not contest.has_places() or calendar.whole_years(first, today) < min_years_to_place {
+    return none
+  }
+
+  placing = try place_among(lineup.earlier, lineup.score)
+
+  // A nearly whole period from before the rival leaves the claim true, but its place unknown.
+  if contest is :period(quality, period)
+      and periods.is_in_doubt(town, quality, period, first, today) {
+    return none
+  }
+
+  placing
 }
 
 // Whether `filled` differs from the finding's town only on missing days that it doesn't list.

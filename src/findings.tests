@@ -98,3 +98,41 @@ test "a month's gaps are on its own dates, and a day that lacks both readings co
     "rain 2018-04-09",
   ]) == "record, 3 missing"
 }
+
+// Returns the place of a claim that's made, in a town whose readings begin in 2015.
+fn placed(contest: Contest, today: Str, changes: [Str]) -> Text {
+  town = fixtures.steady(today, changes)
+  found = assess(town, contest, day(today)) else panic("there's a finding")
+  Placing { place, is_joint } = found.placing else return "unplaced"
+  "{if is_joint { "joint " } else { "" }}{place}"
+}
+
+test "a placing needs ten whole years of the claim's own readings" {
+  (today, first, expected) = each(
+    ("2026-04-30", "2016-04-30", "2"),
+    ("2026-04-30", "2016-05-01", "unplaced"),
+    ("2026-02-28", "2016-02-28", "2"),
+    ("2026-02-28", "2016-02-29", "unplaced"),
+  )
+  start: List<Str> = ["low 2015-01-01..{first}", "low {first} 2"]
+  cold: List<Str> = ["low 2020{today[4..]} -20", "low {today} -9"]
+  contest: Contest = each(:extreme(:cold_night, 1, :all_year), :period(:coldest, :month))
+  expect placed(contest, today, start + cold) == expected
+}
+
+test "a nearly whole month from before the rival takes away the placing, and leaves the claim" {
+  warmest: Contest = :period(:warmest, :month)
+  aprils: List<Str> = ["high 2026-04-01..2026-04-30 12", "high 2020-04-01..2020-04-30 13"]
+  as_well = each("high 2016-04-01..2016-04-30 12", "high 2016-04-01..2016-04-30 14")
+  expect placed(warmest, "2026-04-30", aprils + [as_well, "low 2016-04-01..2016-04-03"])
+    == "unplaced"
+  expect placed(warmest, "2026-04-30", aprils + [as_well, "low 2016-04-01..2016-04-04"]) == "2"
+  expect placed(warmest, "2026-04-30", aprils + ["low 2016-04-01"]) == "2"
+}
+
+test "a month with a gap is placed against the wettest by its observed rain" {
+  aprils: List<Str> = ["rain 2026-04-01 11", "rain 2020-04-01 50", "rain 2016-04-02"]
+  (earlier, expected) = each(("11", "2"), ("12", "joint 2"), ("13", "3"))
+  expect placed(:period(:wettest, :month), "2026-04-30", aprils + ["rain 2016-04-01 {earlier}"])
+    == expected
+}

@@ -75,10 +75,13 @@ pub fn yearly_sample(seed: u64) -> Sample {
   today = Date { year: [2024, 2026][rng.below(2)], month, day: 1 }.with_day(day)
   log = yearly_log(edit rng, today)
   if rng.below(2) == 0 { return sample_of(:rain, log) }
+  high_and_low_sample(edit rng, log)
+}
 
+fn high_and_low_sample(edit rng: random.Rng, take log: Log) -> Sample {
   // A missing day may have a high or a low, and so may the days before the first.
   var town = Town("Ashby", :metric)
-  for date in shifted(log.dates[0], -40).through(today) {
+  for date in shifted(log.dates[0], -40).through(log.today) {
     low = -1 - rng.below(3)
     lone = if log.readings.has(date) { none } else { rng.below(3) }
     if lone is none or lone == 0 { town.lows.put(date.day_number(), low * 1000) }
@@ -121,4 +124,30 @@ fn yearly_log(edit rng: random.Rng, today: Date) -> Log {
   }
 
   Log { readings, dates, today }
+}
+
+// Draws a history for placings. It's about ten years long, or more, and today is one of a few
+// unusual days, which are all on its date or the day before.
+pub fn contested_sample(seed: u64) -> Sample {
+  var rng = random.new(seed)
+  (month, day) = [(1, 9), (2, 28), (2, 29), (4, 30)][rng.below(4)]
+  today = Date { year: [2024, 2026][rng.below(2)], month, day: 1 }.with_day(day)
+  start = today.plus_months(-12 * [10, 16][rng.below(2)]) else panic("it's a recent date")
+  dates = shifted(start, [-60, -1, 0, 1][rng.below(4)]).through(today)
+  side = [1, -1][rng.below(2)]
+  var readings = Map.of(dates, date => (date, 5))
+  readings[today] = 5 + 2 * side
+  for year in start.year + 1..today.year {
+    if rng.below(2) == 0 { continue }
+    date = shifted(Date { year, month, day: 1 }.with_day(today.day), -rng.below(2))
+    readings[date] = 5 + [1, 2, 3, 3][rng.below(4)] * side
+    if rng.below(8) == 0 { _ = readings.swap_remove(shifted(date, -rng.below(3))) }
+  }
+
+  log = Log { readings, dates, today }
+  if rng.below(4) == 0 {
+    high_and_low_sample(edit rng, log)
+  } else {
+    sample_of(Measure.all[rng.below(3)], log)
+  }
 }

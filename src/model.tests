@@ -14,7 +14,14 @@ import ./support { Outcome }
 
 type Entry { first: Date, last: Date, value: Int?, observed_days: Int }
 
-type Verdict { kind: Text, rival: (Date, Date)?, rarity: Int, missing: List<Date> }
+// A placing is a place, and whether it's shared.
+type Verdict {
+  kind: Text,
+  rival: (Date, Date)?,
+  placing: (Int, Bool)?,
+  rarity: Int,
+  missing: List<Date>,
+}
 
 fn is_kind(log: Log, kind: Str, date: Date) -> Bool {
   reading = log.readings.get(date) else return false
@@ -232,6 +239,19 @@ fn expected_contests(log: Log, gauge: Gauge) -> List<Contest> {
   ]
 }
 
+// Lines up today and the past entries, best first, and looks for today in the first five.
+fn expected_placing(log: Log, contest: Contest, past: [Entry], value: Int) -> (Int, Bool)? {
+  is_one_day = contest is :extreme(_, span, _) and span == 1
+  if not (is_one_day or contest is :period(..)) { return none }
+  start = log.dates[0]
+  tenth_anniversary = Date.of(start.year + 10, start.month, start.day)
+    else Date { year: start.year + 10, month: 3, day: 1 }
+  if log.today < tenth_anniversary or is_withheld(log, contest, start.year) { return none }
+  values = (past.filter_map(entry => entry.value) + [value]).sorted().reversed()
+  at = try values.first_items(5).find(value)
+  (at + 1, values.get(at + 1) == value)
+}
+
 fn expected_verdict(log: Log, contest: Contest) -> Verdict? {
   var past = try entries(log, contest)
   now = try past.pop()
@@ -261,10 +281,11 @@ fn expected_verdict(log: Log, contest: Contest) -> Verdict? {
   }
 
   if rarity < 10 or is_withheld(log, contest, start.year) { return none }
+  placing = if kind == "since" { expected_placing(log, contest, past, value) } else { none }
   missing = log.dates.filter(
     date => date >= start and matters(log, contest, date) and not log.readings.has(date)
   )
-  Verdict { kind, rival: rival.map(named => (named.first, named.last)), rarity, missing }
+  Verdict { kind, rival: rival.map(named => (named.first, named.last)), placing, rarity, missing }
 }
 
 fn actual_verdict(town: Frozen<Town>, contest: Contest, today: Date) -> Verdict? {
@@ -276,6 +297,7 @@ fn actual_verdict(town: Frozen<Town>, contest: Contest, today: Date) -> Verdict?
       :since(_) => "since"
     },
     rival: found.standing.rival().map(rival => (date_of(rival.first), date_of(rival.last))),
+    placing: found.placing.map(placing => (Int(placing.place), placing.is_joint)),
     rarity: found.rarity,
     missing: found.missing.map(day => date_of(day)),
   }
@@ -432,4 +454,23 @@ test "an open month or year has the model's rivals, and only the wettest shows o
   }
 
   expect outcomes.size == 4 * 4 + 1 and outcomes.has((:wettest, :incomplete))
+}
+
+test "placings agree with the model, on histories that reach every place, joint or not" {
+  set_time_limit(120s)
+  var placings = Set<(Bool, (Int, Bool))>()
+  for seed in 0..400 {
+    Sample { gauge, log, town } = made_up.contested_sample(u64(seed))
+    for contest in expected_contests(log, gauge) {
+      if contest is not :extreme(_, 1 | 3, _) | :period(..) { continue }
+      expected = expected_verdict(log, contest)
+      expect actual_verdict(town, contest, log.today) == expected
+      if expected is some(verdict) and verdict.placing is some(placing) {
+        placings.add((contest is :period(..), placing))
+      }
+    }
+  }
+
+  // Each came up for a day, and for a month or a year.
+  expect placings.size == 2 * 4 * 2
 }

@@ -22,6 +22,10 @@ pub type Standing =
   | tied(Occasion)   // Nothing has exceeded it, and this was the last to equal it.
   | since(Occasion)  // Something has exceeded it, and this was the last to equal or exceed it.
 
+// Where today comes, when something has exceeded it. Only these places are worth saying.
+pub data Placing { place: Place, is_joint: Bool }
+pub type Place = Int where 2 <= it <= 5
+
 pub fn Standing.rival(self) -> Occasion? {
   match self {
     :record => none
@@ -67,6 +71,12 @@ pub fn judge(earlier: [Occasion], score: Int) -> Standing {
 
   rival = earlier.filter(past => past.reaches(score)).max_by(past => past.last) else return :record
   if earlier.any(past => past.exceeds(score)) { :since(rival) } else { :tied(rival) }
+}
+
+// Returns none if nothing has exceeded today, or if too much has.
+pub fn place_among(earlier: [Occasion], score: Int) -> Placing? {
+  place = try Place.of(1 + earlier.count(past => past.exceeds(score)))
+  Placing { place, is_joint: earlier.any(past => past.score == score) }
 }
 
 // Returns N, where about one day in N brings a result this strong. Missing days add nothing to it.

@@ -27,3 +27,15 @@ test "rarity counts today and the observed days that it beats" {
   expect rarity_of([1, 1, 1, 1, 1, 1, 5], 5) == 4
   expect rarity_of([5, 1, 1, 1, 1, 1, 1], 5) == 7
 }
+
+test "a place counts what exceeded today, and is joint if anything equaled it" {
+  expect place_among(days([9, 1, none]), 5) == Placing { place: 2, is_joint: false }
+  expect place_among(days([5, 9, 9, 5]), 5) == Placing { place: 3, is_joint: true }
+  expect place_among(days([6, 7, 8, 9, 5]), 5) == Placing { place: 5, is_joint: true }
+}
+
+test "only second to fifth are places" {
+  expect place_among(days([]), 5) is none
+  expect place_among(days([4, 5]), 5) is none
+  expect place_among(days([6, 7, 8, 9, 9]), 5) is none
+}
