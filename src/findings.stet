@@ -72,7 +72,7 @@ pub spec fn Finding.is_refuted(self, town: Town, day: Day) -> Bool {
 
 // The first day that it reaches across.
 pub spec fn Finding.reach(self) -> Day {
-  if @standing is :since(rival) { rival.first } else { @first_day() }
+  if @standing is :since(rival) and @placing is none { rival.first } else { @first_day() }
 }
 
 // The days from `first` up to today that bear on the contest and have no reading.
@@ -128,13 +128,15 @@ pub fn assess(town: Frozen<Town>, contest: Contest, today: Day) -> Finding? {
     return none
   }
 
+  // So does a placing, which can't keep the claim off the list, but has gaps of its own.
   placing = placing_of(town.value, contest, lineup)
+  reach = if placing is none { start } else { town.value.first_day(gauge) }
   missing = days_where(
-    start,
+    reach,
     today,
     day => town.value.reading(gauge, day) is none and contest.covers(day, today),
   )
-  prove missing == missing_days(town.value, contest, start, today)
+  prove missing == missing_days(town.value, contest, reach, today)
   Finding { town, contest, today: lineup.today, standing, placing, rarity: one_in, missing }
 }
 

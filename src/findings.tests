@@ -43,9 +43,11 @@ test "a scope leaves out other months or dates, and their gaps" {
     == "since 2001-01-09, 1 missing"
 }
 
-test "a gap before the rival matters only to a tied record" {
-  expect outcome(warmest_day, ["2001-05-05", "2003-07-01 21", "2010-01-09 20"])
+test "a gap before the rival matters only to a tied record, or a placing" {
+  expect outcome(warmest_day, ["2001-05-05", "2003-06-27..2003-07-01 21", "2010-01-09 20"])
     == "since 2003-07-01"
+  expect outcome(warmest_day, ["2001-05-05", "2003-07-01 21", "2010-01-09 20"])
+    == "since 2003-07-01, 1 missing"
   expect outcome(warmest_day, ["2001-05-05", "2003-07-01 20", "2010-01-09 20"])
     == "tied 2003-07-01, 1 missing"
 }

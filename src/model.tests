@@ -282,6 +282,7 @@ fn expected_verdict(log: Log, contest: Contest) -> Verdict? {
 
   if rarity < 10 or is_withheld(log, contest, start.year) { return none }
   placing = if kind == "since" { expected_placing(log, contest, past, value) } else { none }
+  if placing is not none { start = log.dates[0] }
   missing = log.dates.filter(
     date => date >= start and matters(log, contest, date) and not log.readings.has(date)
   )

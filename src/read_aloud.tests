@@ -1,13 +1,13 @@
 // Writes the headline and the sentence again from the log, for each finding on made-up histories.
-// It takes only the contest, the standing and the dates from the finding, and model.tests checks
-// those.
+// It takes only the contest, the standing, the placing and the dates from the finding, and
+// model.tests checks those.
 import time { Date }
 import zone
 import ./contests { Contest, Topic }
 import ./findings { Finding, find_all }
 import ./history { date_of }
 import ./made_up { Log }
-import ./standing { Occasion }
+import ./standing { Occasion, Placing }
 import ./wording
 
 fn formatted(pattern: Str, date: Date) -> Text { zone.format(pattern, date.start_of_day()) }
@@ -141,7 +141,13 @@ fn expected_words(log: Log, found: Finding) -> (Text, Text) {
         "the {figure(log, found.contest, rival)} of "
       }
 
-      since = "since {feat}{dates(rival, " to ", "%B")}"
+      var since = "since {feat}{dates(rival, " to ", "%B")}"
+      if found.placing is some(placing) {
+        since.add(if placing.is_joint { ", and its joint " } else { ", and its " })
+        since.add(["first", "second", "third", "fourth", "fifth"][placing.place - 1])
+        since.add(" {name} on record, {extent}")
+      }
+
       years = years_since(found.contest, rival, log.today)
       if years < 2 {
         ("{title} since {dates(rival, "–", "%b")}", "its {name} {since}")
@@ -199,4 +205,21 @@ test "every month's and year's words can be written again from the log" {
 
   // Each came up as a start, and as a whole month or year.
   expect kinds.size == 4 * 2 * 2
+}
+
+test "every placing's words can be written again from the log" {
+  set_time_limit(120s)
+  var placings = Set<Placing>()
+  for seed in 0..100 {
+    made_up.Sample { gauge, log, town } = made_up.contested_sample(u64(seed))
+    for found in find_all(town, log.today.day_number()) {
+      // A log of highs plus lows doesn't have the figure for either alone.
+      if found.contest.gauge() != gauge { continue }
+      expect (wording.headline(found), wording.sentence(found)) == expected_words(log, found)
+      if found.placing is some(placing) { placings.add(placing) }
+    }
+  }
+
+  // Each place came up, joint and not.
+  expect placings.size == 4 * 2
 }

@@ -7,7 +7,7 @@ import ./extremes { Extreme }
 import ./findings { Finding, missing_days }
 import ./history { Day, Gauge, Measure, Thousandths, Units, date_of }
 import ./periods
-import ./standing { Occasion }
+import ./standing { Occasion, Place }
 
 const small_numbers: [Str; 10] = [
   "zero", "one", "two", "three", "four", "five", "six", "seven", "eight", "nine",
@@ -61,11 +61,25 @@ pub fn sentence(finding: Finding) -> Text {
   }
 
   // The years are counted from the rival, and the figure and dates after "since" are the rival's.
+  // Any placing comes straight after those.
   claim if finding.standing is :since(rival) {
     years = years_back(finding, rival)
     reach = if years >= 2 { " in {number(years)} years," } else { "" }
     figure = if finding.contest is :season(_) { "" } else { "the {amount(finding, rival)} of " }
-    result == "{opening(finding)}, its {name}{reach} since {figure}{dates(rival)}{ending}"
+    placing = if finding.placing is some(own) {
+      rank = match own.place {
+        2 => "second"
+        3 => "third"
+        4 => "fourth"
+        else => "fifth"
+      }
+
+      ", and its {if own.is_joint { "joint " } else { "" }}{rank} {name} on record, {extent(finding)}"
+    } else {
+      ""
+    }
+
+    result == "{opening(finding)}, its {name}{reach} since {figure}{dates(rival)}{placing}{ending}"
   }
 
   statement = "{opening(finding)}, {comparison(finding)}"
@@ -99,9 +113,23 @@ fn comparison(finding: Finding) -> Text {
     :since(rival) => {
       reach = if in_years(finding, rival) is some(years) { " {years}," } else { "" }
       feat = if finding.contest is :season(_) { "" } else { "the {amount(finding, rival)} of " }
-      "its {title}{reach} since {feat}{dates(rival)}"
+      "its {title}{reach} since {feat}{dates(rival)}{placing_clause(finding)}"
     }
   }
+}
+
+// It's empty if there's no placing.
+fn placing_clause(finding: Finding) -> Text {
+  placing = finding.placing else return ""
+  joint = if placing.is_joint { "joint " } else { "" }
+  ", and its {joint}{ordinal(placing.place)} {superlative(finding)} on record, {extent(finding)}"
+}
+
+table ordinal(place: Place) -> Str {
+  2 => "second"
+  3 => "third"
+  4 => "fourth"
+  5 => "fifth"
 }
 
 // It's none for less than two years.

@@ -30,7 +30,8 @@ test "years are rounded down, and a short reach gives the date" {
   expect words(warmest, ["2017-10-10 21", "2019-10-09 20"])
     == (
       "Warmest day since 10 Oct 2017",
-      "On 9 October 2019, Ashby had a high of 20°C, its warmest day since the 21°C of 10 October 2017.",
+      "On 9 October 2019, Ashby had a high of 20°C, its warmest day since the 21°C of 10 October 2017, "
+        + "and its second warmest day on record, in readings that go back to January 2000.",
     )
 }
 
@@ -133,7 +134,8 @@ test "a wetter month that began before the readings is dated from the first of t
   changes = ["rain 2015-01-01..2015-05-09", "rain 2015-05-10 90", "rain 2026-05-01 2"]
   expect period_words(:period(:wettest, :month), "2026-05-31", changes)?.1
     == "From 1 to 31 May 2026, Ashby had 32 mm of rain, its wettest May in 11 years, "
-      + "since the 111 mm or more of 10 to 31 May 2015."
+      + "since the 111 mm or more of 10 to 31 May 2015, "
+      + "and its second wettest May on record, in readings that go back to May 2015."
 }
 
 test "a month or a year counts the difference in years from 29 February, and a day doesn't" {

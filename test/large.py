@@ -64,11 +64,15 @@ with open(f"stations/{town}.csv") as file:
 means = {year: sum(values) / len(values) for year, values in readings.items()}
 
 # No year here lacks a tenth of its days, so one with a gap that was as warm would withhold this.
-rival = max(year for year in range(1877, 2026) if means[year] >= means[2026])
-missing = sum(365 + calendar.isleap(year) - len(readings[year]) // 2 for year in range(rival, 2026))
+[rival] = [year for year in range(1877, 2026) if means[year] >= means[2026]]
+assert means[rival] > means[2026], sentence
+
+# It's in second place, and a placing reaches across every year's gaps.
+missing = sum(365 + calendar.isleap(year) - len(readings[year]) // 2 for year in range(1877, 2026))
 assert sentence == (
     f"From 1 January to 31 December 2026, {town} had temperatures averaging "
     f"{float(round(means[2026], 2)):g}°C, its warmest year in {2026 - rival} years, "
     f"since the {float(round(means[rival], 2)):g}°C of 1 January to 31 December {rival}, "
+    "and its second warmest year on record, in readings that go back to January 1877, "
     f"although readings are missing for {missing} of the days compared.\n"
 ), sentence
