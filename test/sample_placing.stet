@@ -1,0 +1,50 @@
+// Opens the README's sample towns, and prints a claim that has a placing.
+import exec
+import io
+import settings
+import tasks
+import extra/tui
+import ./run { wait_for }
+
+const make_stations: [u8] = embed "../sample/make_stations.py"
+
+const row = "Ashby Wettest January day in 10 years"
+
+const sentence = "On 9 January 2027, Ashby had 33.8 mm of rain, its wettest January day in 10 "
+  + "years, since the 38.3 mm of 27 January 2016, and its third wettest January day on record, in "
+  + "readings that go back to January 1961."
+
+// Returns how far down the list the row is.
+fn position(screen: tui.Pane) -> Size {
+  text = screen.frame(0).text()
+  rows = text.lines()
+    .map(line => line.words().list().join(" "))
+    .filter(line => line.starts_with("1 in "))
+  rows.find_where(line => line.contains(row)) else panic("it isn't listed:\n{text}")
+}
+
+fn main() {
+  io.save("make_stations.py", make_stations)
+  _ = exec.output("python3 make_stations.py .", timeout: 60s)
+  program = settings.program("PROGRAM") else panic("PROGRAM isn't set")
+  options = exec.Start {
+    input: :terminal,
+    output: :terminal,
+    rows: 50,
+    columns: 80,
+    input_permit: exec.any_input(),
+  }
+
+  files = ["Ashby.csv", "Coldwell.csv", "Port Marren.csv", "Sunderfield.csv"]
+  command: Command = "{program} {exec.any_argument(files)}"
+  :started(child) = exec.start(command, options) else panic("it didn't start")
+  terminal = Exec.stream(child, :input) else panic("it has no terminal")
+  var screen = tui.Pane.new(80, 50, 0)
+  wait_for(terminal, edit screen, "q quit")
+
+  terminal.add(("\x1b[B".repeat(position(screen)) + "p").bytes)
+  var output = List<u8>()
+  while tasks.limit_waits(10s, () => terminal.next()) is some(more) { output.extend(more) }
+  if not exec.wait_for_end(child) is :exited(0) { panic("it didn't end cleanly") }
+  if not output.contains(sentence) { panic("it didn't print the sentence") }
+}
