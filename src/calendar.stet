@@ -75,11 +75,17 @@ pub fn earlier_ends(first: Day, today: Day) -> List<Day> {
     if is_end(day, today) { result.has(day) }
   }
 
+  claim every at in 0..result.size {
+    every before in 0..at { result[before] < result[at] }
+  }
+
   var ends = List<Day>()
   for year in date_of(first).year..date_of(today).year {
     invariant every day in first..today {
       if is_end(day, today) and date_of(day).year < year { ends.has(day) }
     }
+
+    invariant every day in ends { date_of(day).year < year }
 
     last = end_in(year, today)
     if last >= first { ends.push(last) }

@@ -5,7 +5,7 @@ import ./extremes { Extreme, Scope, Span }
 import ./history { Day, Gauge, Town }
 import ./periods { Quality }
 import ./seasons { Race }
-import ./standing { Lineup, Occasion }
+import ./standing { Lineup, Occasion, counts_by_day, is_in_order }
 import ./streaks
 
 pub type Contest =
@@ -130,6 +130,18 @@ pub spec fn Contest.is_exceeded(self, town: Town, day: Day, today: Occasion) -> 
   }
 }
 
+// Counts the earlier occasions that exceeded today's, if the contest has places.
+pub spec fn Contest.times_exceeded(self, town: Town, first: Day, today: Occasion) -> Int {
+  range_list(first, today.last).count(day => @is_exceeded(town, day, today))
+}
+
+// Whether an earlier occasion equaled today's, if the contest has places.
+pub spec fn Contest.was_equaled(self, town: Town, first: Day, today: Occasion) -> Bool {
+  any day in first..today.last {
+    @is_reached(town, day, today) and not @is_exceeded(town, day, today)
+  }
+}
+
 // Whether `day` is more recent than an occasion. A season has only one earliest frost, and the
 // frosts that follow it aren't occasions of their own.
 pub spec fn Contest.is_more_recent(self, day: Day, occasion: Occasion) -> Bool {
@@ -152,6 +164,15 @@ pub spec fn Contest.is_rival(self, town: Town, past: Occasion, today: Occasion) 
       race.is_best_of_season(town, past.last)
         and race.season.year_of(past.last) < race.season.year_of(today.last)
     }
+}
+
+// Whether each occasion that did as well as today is in the lineup, and none is there twice.
+pub spec fn Contest.lists_each_once(self, town: Town, found: Lineup) -> Bool {
+  is_in_order(found.earlier) and every day in town.first_day(@gauge())..found.today.last {
+    if @is_reached(town, day, found.today) {
+      any past in found.earlier { past.last == day and past.score is not none }
+    }
+  }
 }
 
 // Returns none if today doesn't take part.
@@ -187,6 +208,8 @@ pub fn Contest.lineup(self, town: Town, today: Day) -> Lineup? {
     }
   }
 
+  claim if result is some(found) and @has_places() { @lists_each_once(town, found) }
+
   match self {
     :extreme(extreme, span, scope) =>
       extremes.lineup(town.series(extreme.measure), extreme, span, scope, today)
@@ -194,4 +217,32 @@ pub fn Contest.lineup(self, town: Town, today: Day) -> Lineup? {
     :season(race) => race.lineup(town, today)
     :period(quality, period) => periods.lineup(town, quality, period, today)
   }
+}
+
+// Counting in the lineup comes to the same as going through the readings a day at a time.
+pub proof fn places_follow_readings(contest: Contest, town: Town, found: Lineup) {
+  spec first = town.first_day(contest.gauge())
+
+  require contest.has_places(), contest.lists_each_once(town, found)
+  require found.today.score == found.score
+  require every past in found.earlier {
+    if past.score is not none { contest.is_rival(town, past, found.today) }
+  }
+
+  claim found.earlier.count(past => past.exceeds(found.score))
+    == contest.times_exceeded(town, first, found.today)
+  claim (any past in found.earlier { past.score == found.score })
+    == contest.was_equaled(town, first, found.today)
+
+  prove every day in first..found.today.last {
+    if contest.is_exceeded(town, day, found.today) { contest.is_reached(town, day, found.today) }
+  }
+
+  counts_by_day(
+    found.earlier,
+    past => past.exceeds(found.score),
+    first,
+    found.today.last,
+    day => contest.is_exceeded(town, day, found.today),
+  )
 }

@@ -1,6 +1,6 @@
 // Contests for the warmest, coldest or wettest day, or run of days.
 import ./history { Day, Measure, Series, Town, date_of, days_where }
-import ./standing { Lineup, Occasion }
+import ./standing { Lineup, Occasion, is_in_order }
 
 // A reading times `sign` is its score.
 pub table Extreme | measure: Measure | sign: Sign {
@@ -95,6 +95,8 @@ pub fn lineup(series: Series, extreme: Extreme, span: Span, scope: Scope, today:
         and past == window(series, extreme, span, past.last)
     }
   }
+
+  claim if result is some(found) { is_in_order(found.earlier) }
 
   current = window(series, extreme, span, today)
   score = try current.score

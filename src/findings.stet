@@ -41,6 +41,11 @@ pub type Finding {
   claim if @standing is :since(_) {
     any day in @first_day()..@today.last { @contest.is_exceeded(@town.value, day, @today) }
   }
+  // A placing is just what the readings bear out.
+  claim @is_placed_in(@town.value)
+  // It has one whenever that's due, and never on a record or a tied one.
+  claim (@placing is not none) == is_due_a_placing(@town.value, @contest, @today)
+  claim @placing is none or @standing is :since(_)
   // No warmest, coldest or driest month or year reaches across a nearly whole one that did as well.
   claim if @contest is :period(quality, period) and quality is not :wettest {
     every day in @reach()..@today.last {
@@ -68,6 +73,31 @@ pub spec fn Finding.is_refuted(self, town: Town, day: Day) -> Bool {
       or (is_reached and @contest.is_more_recent(day, rival))
     :since(rival) => is_reached and @contest.is_more_recent(day, rival)
   }
+}
+
+// Whether its placing, if it has one, would be right if these were the readings.
+pub spec fn Finding.is_placed_in(self, town: Town) -> Bool {
+  if @placing is some(placing) {
+    placing.place == 1 + @contest.times_exceeded(town, @first_day(), @today)
+      and placing.is_joint == @contest.was_equaled(town, @first_day(), @today)
+  } else {
+    true
+  }
+}
+
+spec fn is_due_a_placing(town: Town, contest: Contest, today: Occasion) -> Bool {
+  first = town.first_day(contest.gauge())
+  is_eligible = match contest {
+    :extreme(_, span, _) => span == 1
+    :streak(_) | :season(_) => false
+    :period(quality, period) => quality is :wettest or every day in first..today.last {
+      not periods.casts_doubt(town, quality, period, day, today.last)
+    }
+  }
+
+  is_eligible
+    and calendar.whole_years(first, today.last) >= 10
+    and 1 <= contest.times_exceeded(town, first, today) <= 4
 }
 
 // The first day that it reaches across.
@@ -130,6 +160,7 @@ pub fn assess(town: Frozen<Town>, contest: Contest, today: Day) -> Finding? {
 
   // So does a placing, which can't keep the claim off the list, but has gaps of its own.
   placing = placing_of(town.value, contest, lineup)
+  proof if contest.has_places() { contests.places_follow_readings(contest, town.value, lineup) }
   reach = if placing is none { start } else { town.value.first_day(gauge) }
   missing = days_where(
     reach,
@@ -171,11 +202,28 @@ pub proof fn only_listed_gaps_can_refute(finding: Finding, filled: Town) {
   require finding.is_filled_in(filled)
 
   claim finding.stands_in(filled)
+  claim finding.is_placed_in(filled)
 
   prove every day in finding.first_day()..finding.today.last {
     not finding.is_refuted(filled, day)
   } by {
     filling_in_leaves_the_day(finding, filled, day)
+  }
+
+  if finding.placing is not none {
+    (town, contest, today) = (finding.town.value, finding.contest, finding.today)
+    prove every day in finding.first_day()..today.last {
+      contest.is_reached(filled, day, today) == contest.is_reached(town, day, today)
+        and contest.is_exceeded(filled, day, today) == contest.is_exceeded(town, day, today)
+    } by {
+      filling_in_leaves_the_day(finding, filled, day)
+    }
+
+    count_same(
+      range_list(finding.first_day(), today.last),
+      day => contest.is_exceeded(filled, day, today),
+      day => contest.is_exceeded(town, day, today),
+    )
   }
 }
 
@@ -184,6 +232,11 @@ proof fn filling_in_leaves_the_day(finding: Finding, filled: Town, day: Day) {
   require finding.is_filled_in(filled), finding.first_day() <= day < finding.today.last
 
   claim not finding.is_refuted(filled, day)
+  claim if finding.placing is not none {
+    (contest, own) = (finding.contest, finding.today)
+    contest.is_reached(filled, day, own) == contest.is_reached(finding.town.value, day, own)
+      and contest.is_exceeded(filled, day, own) == contest.is_exceeded(finding.town.value, day, own)
+  }
 
   (town, today) = (finding.town.value, finding.today.last)
   gauge = finding.contest.gauge()
@@ -194,7 +247,7 @@ proof fn filling_in_leaves_the_day(finding: Finding, filled: Town, day: Day) {
     }
   }
 
-  is_compared = if finding.standing is :since(rival) {
+  is_compared = if finding.standing is :since(rival) and finding.placing is none {
     finding.contest.is_more_recent(day, rival)
   } else {
     true
@@ -221,7 +274,7 @@ proof fn filling_in_leaves_the_day(finding: Finding, filled: Town, day: Day) {
       }
       :period(quality, period) => if calendar.is_end(day, today) {
         calendar.covers_its_days(period, day, today)
-        if finding.standing is :since(rival) {
+        if finding.standing is :since(rival) and finding.placing is none {
           calendar.starts_after_earlier_ends(period, rival.last, day, today)
         }
 

@@ -50,6 +50,9 @@ pub fn days_where(first: Day, end: Day, is_wanted: pure fn(Day) -> Bool) -> List
 
   claim every day in result { first <= day < end and is_wanted(day) }
   claim result == range_list(first, end).filter(day => is_wanted(day))
+  claim every at in 0..result.size {
+    every before in 0..at { result[before] < result[at] }
+  }
 
   var days = List<Day>()
   for day in first..end {

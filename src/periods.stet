@@ -2,7 +2,7 @@
 import ./calendar { Period, earlier_ends, is_end }
 import ./extremes { Sign, Span }
 import ./history { Day, Gauge, Town }
-import ./standing { Lineup, Occasion }
+import ./standing { Lineup, Occasion, is_in_order }
 import ./streaks
 
 // A mean or a total times `sign` is higher if it's more extreme.
@@ -193,6 +193,8 @@ pub fn lineup(town: Town, quality: Quality, period: Period, today: Day) -> Lineu
       }
     }
   }
+
+  claim if result is some(found) { is_in_order(found.earlier) }
 
   if not period.is_under_way(today) { return none }
   current = entry(town, quality, period, today, today)

@@ -96,3 +96,42 @@ pub fn rarity(earlier: [Occasion], score: Int, standing: Standing) -> Int {
   shared_days = min(all_days / holders, 1 + days_below)
   if standing is :tied(_) { max(1 + days_beaten, shared_days) } else { 1 + days_beaten }
 }
+
+pub spec fn is_in_order(occasions: [Occasion]) -> Bool {
+  every at in 0..occasions.size {
+    every before in 0..at { occasions[before].last < occasions[at].last }
+  }
+}
+
+// If the occasions that count end on just the days that count, there are as many of each.
+pub proof fn counts_by_day(
+  occasions: [Occasion],
+  counts: fn(Occasion) -> Bool,
+  first: Day,
+  end: Day,
+  day_counts: fn(Day) -> Bool,
+) {
+  require is_in_order(occasions)
+  require every past in occasions {
+    if counts(past) { first <= past.last < end and day_counts(past.last) }
+  }
+
+  require every day in first..end {
+    if day_counts(day) {
+      any past in occasions { past.last == day and counts(past) }
+    }
+  }
+
+  claim occasions.count(counts) == range_list(first, end).count(day => day_counts(day))
+
+  if occasions.last() is some(newest) {
+    older = occasions[..occasions.size - 1]
+    if counts(newest) {
+      counts_by_day(older, counts, first, newest.last, day_counts)
+      range_list_join(first, newest.last + 1, end)
+      prove range_list(newest.last + 1, end).count(day => day_counts(day)) == 0
+    } else {
+      counts_by_day(older, counts, first, end, day_counts)
+    }
+  }
+}
