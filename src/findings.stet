@@ -145,6 +145,12 @@ pub fn assess(town: Frozen<Town>, contest: Contest, today: Day) -> Finding? {
     if contest.is_exceeded(town.value, day, lineup.today) { standing is :since(_) }
   }
 
+  // The rival is one of the lineup's, so the readings bear it out.
+  prove if standing.rival() is some(rival) {
+    contest.is_rival(town.value, rival, lineup.today)
+      and contest.is_reached(town.value, rival.last, lineup.today)
+  }
+
   // The same storm was as wet yesterday, and doesn't tie its own record today.
   if standing.rival() is some(rival) and rival.overlaps(lineup.today) { return none }
   one_in = rarity(lineup.earlier, lineup.score, standing)
@@ -158,7 +164,7 @@ pub fn assess(town: Frozen<Town>, contest: Contest, today: Day) -> Finding? {
     return none
   }
 
-  // So does a placing, which can't keep the claim off the list, but has gaps of its own.
+  // A placing can't keep the claim off the list, but it too reaches back to the first day.
   placing = placing_of(town.value, contest, lineup)
   proof if contest.has_places() { contests.places_follow_readings(contest, town.value, lineup) }
   reach = if placing is none { start } else { town.value.first_day(gauge) }
@@ -218,12 +224,6 @@ pub proof fn only_listed_gaps_can_refute(finding: Finding, filled: Town) {
     } by {
       filling_in_leaves_the_day(finding, filled, day)
     }
-
-    count_same(
-      range_list(finding.first_day(), today.last),
-      day => contest.is_exceeded(filled, day, today),
-      day => contest.is_exceeded(town, day, today),
-    )
   }
 }
 
@@ -254,7 +254,6 @@ proof fn filling_in_leaves_the_day(finding: Finding, filled: Town, day: Day) {
   }
 
   if is_compared {
-    prove day >= finding.reach()
     match finding.contest {
       :extreme(extreme, span, scope) => if scope.covers(day, today) {
         (series, other) = (town.series(extreme.measure), filled.series(extreme.measure))

@@ -270,8 +270,8 @@ proof fn scaling_keeps_order(a: Int, m: Int, b: Int, n: Int) {
   prove q * m <= a * mean_scale < (q + 1) * m
   prove r * n <= b * mean_scale < (r + 1) * n
   prove q * m * n <= a * n * mean_scale < (q + 1) * m * n
-  prove r * m * n <= b * m * mean_scale < (r + 1) * m * n
-  prove 1 <= m * n <= mean_scale
+  prove r * m * n <= b * m * mean_scale < (r + 1) * m * n  // The same goes for the other mean.
+  prove 1 <= m * n <= mean_scale                           // This is why the scale is 366 squared.
 }
 
 pub proof fn same_readings_tally_alike(a: Town, b: Town, gauge: Gauge, period: Period, last: Day) {
@@ -297,9 +297,6 @@ pub proof fn total_is_of_its_own_days(
   claim total_of(town, gauge, period, occasion.last)
     == range_list(occasion.first, occasion.last + 1).sum(day => town.reading(gauge, day) else 0)
   claim occasion.is_partial or occasion.first == period.start(occasion.last)
-
-  start = period.start(occasion.last)
-  prove every day in start..occasion.first { town.reading(gauge, day) is none }
 }
 
 // A period's rain is that of the run of days over the same dates.
