@@ -53,11 +53,20 @@ It has three limits, each of which can make a false claim with no warning:
 
 A rarity of "1 in 3,000" means that the claim stands above about 3,000 observed days. Each earlier "start to March" counts as one day, and each whole March as 31. [NOTES.md](NOTES.md) has the finer rules.
 
+### Placings
+A "since" claim about one day, a month or a year, or the start to one, also gives its place if that's second to fifth and the readings go back ten whole years. A shared place is "joint".
+
+> On 9 January 2027, Ashby had 33.8 mm of rain, its wettest January day in 10 years, since the 38.3 mm of 27 January 2016, and its third wettest January day on record, in readings that go back to January 1961.
+
+A placing reaches across every earlier reading, as a record does, so its claim counts the missing days before the rival too. It has no effect on which claims are listed, or on their order.
+
 ### When a month or a year is withheld
 The list gives no reason for leaving one out. There's no such claim:
 - Before the 7th for the month, or before 1 February for the year.
 - If any day of this month or year so far lacks its reading. For temperature, a day needs both its high and its low. So one missing day rules out that town's year for the rest of it.
 - If it's the warmest, coldest or driest, and would reach across a **nearly whole** period whose observed days' mean or total equaled or outdid today's. A period is nearly whole if it lacks some of its days, but at most a tenth, counting any before the first reading. So a warmer year that lacks one day doesn't let this one pass for a record. A record, even a tied one, reaches across every earlier year.
+
+If that nearly whole period is from before the rival, the claim is listed, and only its placing is left out.
 
 A period that lacks more than a tenth withholds nothing, and the sentence counts its missing days. A period with any gap can be named only as the rival of a wettest claim, when its observed rain is enough.
 
@@ -70,20 +79,21 @@ The proofs start from the parsed readings, and end at the text of the sentence. 
 - A missing day never extends a streak, whether it's today's or its rival.
 - Today's month or year has a reading for each of its days, and is compared with the same dates in earlier years, by exact means or totals.
 - No warmest, coldest or driest month or year, or start to one, reaches across a nearly whole period that did as well on its observed days.
+- A place is one more than the number of earlier occasions that exceeded today's, and is joint just when one equaled it. A claim has a placing just when the rules above give it one, and then it reaches back to the first reading.
 
 These take as given which reading each contest uses and whether high or low wins, the thresholds, which days share today's month, date or period, the day on which a month or a year starts to count, and the month in which a town's season starts. Those are only tested.
 
 **The sentence:**
 - It says "ties" for a tie, as the headline does. It gives the count of missing days whenever there are any.
-- It opens with today's dates and figure, and the dates and figure after "since" are the rival's.
+- It opens with today's dates and figure, and the dates and figure after "since" are the rival's. Any placing comes straight after those, with its place, and with "joint" just when it's shared.
 - A figure comes from the readings on those dates, and a mean is right to the nearest hundredth.
 - "In nine years" counts whole years since the rival ended, here and in the headline, so it's never overstated. For a month or a year, it's the difference between the two years.
 
 The superlative's name, including whether it's a "start to", the words around a figure, the digits and unit of a temperature or a rainfall, the month that the readings go back to, and the short dates on the screen are only tested.
 
 **The list:**
-- It has just the strongest of the claims that were found for the day on the screen, narrowed to the town and the topic, and by `m`, rarest first. That every claim which qualifies is found, its topic and its rarity are only tested.
-- A claim is dropped only for a listed one about the same town that implies it. It then really follows: it's true in any history in which that one is, given the same frost, hot day or dry spell today, and no rainfall below zero. A month or a year drops no claim, and with `m` on, none is dropped for one that's hidden.
+- It has just the strongest of the claims that were found for the day on the screen, narrowed to the town and the topic, and by `m`, rarest first. That every claim which qualifies is found, its topic and its rarity are only tested, and so is that a placing changes none of those.
+- A claim is dropped only for a listed one about the same town that implies it. It then really follows, apart from any placing: it's true in any history in which that one is, given the same frost, hot day or dry spell today, and no rainfall below zero. A month or a year drops no claim, and with `m` on, none is dropped for one that's hidden.
 - No listed claim implies another, by the program's own test of implying. That this test misses no case is only tested.
 - The sentence that's chosen is the selected claim's, and a claim that's open is the selected one. The keys, the drawing and the printing are only tested.
 
@@ -95,10 +105,10 @@ The superlative's name, including whether it's a "start to", the words around a 
 
 ## What's only tested
 These run on made-up histories in °C and mm, from both hemispheres, that are full of ties and gaps:
-- A slow model lists the contests and chooses the seasons for itself. It checks each claim's rival, gaps and rarity, and the rows that it opens into (src/model.tests).
+- A slow model lists the contests and chooses the seasons for itself. It checks each claim's rival, placing, gaps and rarity, and the rows that it opens into (src/model.tests).
 - Each headline and sentence is written again from the readings (src/read_aloud.tests).
 - Corrections to each past reading are tried, to see that a claim is dropped just when it follows from another (src/implying.tests). For a month or a year, that test goes through the earlier years instead.
 
-Months and years have histories of their own for all three, with leap days, and gaps of about a tenth of a period.
+Months and years have histories of their own for all three, with leap days, and gaps of about a tenth of a period. Placings have their own for the first two, which reach every place and begin on either side of ten years back.
 
-Drawn rows check that files are joined without losing or moving a reading, and refused at the first row that clashes with another. Drawn keys check that `p` chooses the sentence on the screen. Drawn closures check that no season splits a winter. Examples check the refusals, the thresholds, US units and the screens. Thousands of window sizes check that the sentence is whole or absent. Scripts run the built program on the sample towns, in small windows and with `m` on, and on 24 towns of 150 years. Nothing has been run on a real station's file.
+Drawn rows check that files are joined without losing or moving a reading, and refused at the first row that clashes with another. Drawn keys check that `p` chooses the sentence on the screen. Drawn closures check that no season splits a winter. Examples check the refusals, the thresholds, US units and the screens. Thousands of window sizes check that the sentence is whole or absent. Scripts run the built program on the sample towns, in small windows, with `m` on and for a placing, and on 24 towns of 150 years. Nothing has been run on a real station's file.
