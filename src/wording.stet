@@ -140,6 +140,11 @@ fn in_years(finding: Finding, rival: Occasion) -> Text? {
 
 // A month or a year goes by its year alone, so a February that ended on the 29th is no nearer.
 fn years_back(finding: Finding, rival: Occasion) -> Int {
+  claim finding.contest is not :period(..)
+    or date_of(rival.last).year + result == date_of(finding.today.last).year
+  claim finding.contest is :period(..)
+    or result == calendar.whole_years(rival.last, finding.today.last)
+
   if finding.contest is :period(..) {
     date_of(finding.today.last).year - date_of(rival.last).year
   } else {
