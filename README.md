@@ -68,40 +68,51 @@ The list gives no reason for leaving one out. There's no such claim:
 
 If that nearly whole period is from before the rival, the claim is listed, and only its placing is left out.
 
-A period that lacks more than a tenth withholds nothing, and the sentence counts its missing days. A period with any gap can be named only as the rival of a wettest claim, when its observed rain is enough.
+A period that lacks more than a tenth withholds nothing, and the sentence counts its missing days, but not those before the first reading. So if the readings begin on 5 March, that March is passed over with no caveat, however warm it was. A period with any gap can be named only as the rival of a wettest claim, when its observed rain is enough.
 
 ## What's proved
-The proofs start from the parsed readings, and end at the text of the sentence. They're about calls that return, so they don't rule out a crash.
+The proofs start from the parsed readings, and end at the text of the sentence. The keys, the drawing and the printing are only tested, and the proofs don't rule out a crash.
+
+The rules below compare "today", the day on the screen, with earlier readings:
+- Later days are ignored, even if they're in the files. "On record" and a placing mean up to that day.
+- A past run of days, month or year that lacks a day is compared only for the wettest, by the rain that was observed. So one that's said to equal today's may really have exceeded it.
+- Days before the town's first reading of a measure aren't counted as missing.
 
 **Every claim,** whether it's about a day, a run of days, a streak, a season, a month or a year:
-- A tie is never a new record, and a tied record was never exceeded. "Since" names the most recent occasion that equaled or exceeded today. For an earliest or latest frost or hot day, that's the first or last of its season. A run of temperatures with a missing day isn't compared, and nor is a month or a year with one, except for the wettest.
-- It counts each missing day that it reaches across, once, and no other. Days before the town's first reading don't count. No reading for any other gap could make it false.
+- A tie is never a new record, and a tied record was never exceeded.
+- "Since" names the most recent occasion that equaled or exceeded today's. For an earliest or latest frost or hot day, that's the first or last of its season.
+- It counts each missing day that it reaches across, once, and no other. Filling in any other gap couldn't make it false.
 - A missing day never extends a streak, whether it's today's or its rival.
 - Today's month or year has a reading for each of its days, and is compared with the same dates in earlier years, by exact means or totals.
 - No warmest, coldest or driest month or year, or start to one, reaches across a nearly whole period that did as well on its observed days.
-- A place is one more than the number of earlier occasions that exceeded today's, and is joint just when one equaled it. A claim has a placing just when the rules above give it one, and then it reaches back to the first reading.
+- A place is one more than the number of earlier occasions that exceeded today's. It's joint if one equaled today's, and not otherwise.
+- A claim has a placing whenever the rules above give it one, and at no other time. It then counts the missing days back to the first reading.
 
-These take as given which reading each contest uses and whether high or low wins, the thresholds, which days share today's month, date or period, the day on which a month or a year starts to count, and the month in which a town's season starts. Those are only tested.
+Some definitions behind these are only tested: which reading each kind of claim uses and whether high or low wins, what counts as a frost or a hot, dry or wet day, which days share today's month, date or period, the day on which a month or a year starts to count, and the month in which a town's season starts.
 
 **The sentence:**
 - It says "ties" for a tie, as the headline does. It gives the count of missing days whenever there are any.
-- It opens with today's dates and figure, and the dates and figure after "since" are the rival's. Any placing comes straight after those, with its place, and with "joint" just when it's shared.
+- It opens with today's dates and figure, and the dates and figure after "since" are the rival's. Any placing comes straight after those, with the right place, and with "joint" if and only if it's shared.
 - A figure comes from the readings on those dates, and a mean is right to the nearest hundredth.
-- "In nine years" counts whole years since the rival ended, here and in the headline, so it's never overstated. For a month or a year, it's the difference between the two years.
+- "In nine years" counts whole years since the rival ended, here and in the headline. For a month or a year, it's the difference between the two years.
 
-The superlative's name, including whether it's a "start to", the words around a figure, the digits and unit of a temperature or a rainfall, the month that the readings go back to, and the short dates on the screen are only tested.
+The rest of the wording is only tested: the claim's name, such as "wettest start to March", the words around a figure, how a temperature or a rainfall is written, the month that the readings go back to, and the short dates on the screen.
 
 **The list:**
-- It has just the strongest of the claims that were found for the day on the screen, narrowed to the town and the topic, and by `m`, rarest first. That every claim which qualifies is found, its topic and its rarity are only tested, and so is that a placing changes none of those.
-- A claim is dropped only for a listed one about the same town that implies it. It then really follows, apart from any placing: it's true in any history in which that one is, given the same frost, hot day or dry spell today, and no rainfall below zero. A month or a year drops no claim, and with `m` on, none is dropped for one that's hidden.
-- No listed claim implies another, by the program's own test of implying. That this test misses no case is only tested.
-- The sentence that's chosen is the selected claim's, and a claim that's open is the selected one. The keys, the drawing and the printing are only tested.
+- It has the claims that were found for today and weren't dropped, narrowed by the town, the topic and `m`, rarest first.
+- A claim is dropped only for a listed one about the same town that implies it. That means that if the listed claim is true, today also beat everything that the dropped one said it did. The dropped claim's rival and placing may go unsaid.
+- A month or a year drops no claim, and with `m` on, none is dropped for one that's hidden.
+- No listed claim implies another, by the program's own test of implying.
+- The sentence that's chosen for printing is the selected claim's, and a claim that's open is the selected one.
+
+These are only tested: that every claim which qualifies is found, each claim's topic and rarity, which claims `m` keeps, that the test of implying misses no case, and that a placing has no effect on what's listed or on the order.
 
 **An open claim:**
-- Each rival really happened, and it's said to have exceeded or equaled today just when it did. The rival that the sentence names is shown and marked. Which others are shown, and whether a season "fell short" or "has a gap", are only tested.
+- Each rival really happened, and is said to have exceeded or equaled today's if and only if it did.
+- The rival that the sentence names is among them, and is marked. Which others are shown, and whether a season "fell short" or "has a gap", are only tested.
 - Its gaps are the claim's missing days, and add up to the count in the sentence.
 
-**The files:** no town is loaded with a day whose low is above its high, and storing a reading changes no other day's. The rest of reading them is only tested, including that a town has one station id, and that good files are accepted.
+**The files:** no town is loaded with a day whose low is above its high, and storing a reading changes no other day's. The rest of reading them is only tested, including that a town has one station id, that no rainfall is below zero, and that good files are accepted.
 
 ## What's only tested
 These run on made-up histories in °C and mm, from both hemispheres, that are full of ties and gaps:
