@@ -243,3 +243,13 @@ test "what's not in the files follows the narrowing, and leaves out a silent tow
     expect warnings(process).is_empty()
   })
 }
+
+test "--date prints a day that a later one has beaten as on record up to then" with scenarios {
+  with_files(() => {
+    highs: List<Str> = ["high 2027-01-08 20", "high 2027-01-09 25"]
+    scenarios.write_file("Ashby.csv", fixtures.steady_file("2027-01-09", highs))
+    expect print_first_claim(start_showing("Ashby.csv --date 2027-01-08", "On air"))
+      == "On 8 January 2027, Ashby had a high of 20°C, its warmest day on record up to then, "
+        + "in readings that go back to January 2015.\n"
+  })
+}
