@@ -1,12 +1,14 @@
 // Writes the headline and the sentence again from the log, for each finding on made-up histories.
 // It takes only the contest, the standing, the placing and the dates from the finding, and
 // model.tests checks those.
+import random
 import time { Date }
 import zone
 import ./contests { Contest, Topic }
 import ./findings { Finding, find_all }
-import ./history { date_of }
+import ./history { Measure, date_of }
 import ./made_up { Log }
+import ./ranking
 import ./standing { Occasion, Placing }
 import ./wording
 
@@ -222,4 +224,46 @@ test "every placing's words can be written again from the log" {
 
   // Each place came up, joint and not.
   expect placings.size == 4 * 2
+}
+
+test "later readings add \"up to then\" to the sentences that measure them, and change nothing else" {
+  set_time_limit(120s)
+  var kinds = Set<(Bool, Bool)>()
+  for seed in 0..150 {
+    made_up.Sample { log, town, .. } = match seed % 3 {
+      0 => made_up.sample(u64(seed))
+      1 => made_up.yearly_sample(u64(seed))
+      else => made_up.contested_sample(u64(seed))
+    }
+
+    // A later high and low may be on different days, and beat today's or not.
+    today = log.today.day_number()
+    var rng = random.new(u64(seed)), longer = town.value, later = Map<Measure, Int>()
+    for measure in Measure.all {
+      if rng.below(3) == 0 { continue }
+      later[measure] = [1, 1, 400][rng.below(3)]
+      longer.series(measure).put(today + later[measure], [0, 5000, 60_000][rng.below(3)])
+    }
+
+    (before, after) = (ranking.rank([town], today), ranking.rank([Frozen.of(longer)], today))
+    expect after.size == before.size
+    for at, found in after {
+      was = before[at]
+      expect (wording.headline(found), found.rarity, found.placing, found.missing)
+        == (wording.headline(was), was.rarity, was.placing, was.missing)
+
+      has_later = match found.contest.gauge() {
+        :only(measure) => later.has(measure)
+        :high_and_low => later.has(:high) and later.get(:high) == later.get(:low)
+      }
+
+      words = wording.sentence(was)
+      expect wording.sentence(found)
+        == if has_later { words.replace("on record", "on record up to then") } else { words }
+      if words.contains("on record") { kinds.add((found.contest.gauge() is :only(_), has_later)) }
+    }
+  }
+
+  // One measure and a mean each came up, with a later reading and without.
+  expect kinds.size == 2 * 2
 }

@@ -50,14 +50,21 @@ pub fn sentence(finding: Finding) -> Text {
     ", although readings are missing for {number(gap_count)} of the days compared."
   }
 
+  // "On record" is left unqualified just when no later day could have undone it.
+  spec has_later_reading = any day: Int {
+    day > finding.today.last and finding.reading(day) is not none
+  }
+
+  spec record = if has_later_reading { "on record up to then" } else { "on record" }
+
   claim if finding.standing is :record {
-    result == "{opening(finding)}, its {name} on record, {extent(finding)}{ending}"
+    result == "{opening(finding)}, its {name} {record}, {extent(finding)}{ending}"
   }
 
   // A tie says so, and says when the record was last reached.
   claim if finding.standing is :tied(rival) {
     result
-      == "{opening(finding)}, which ties its {name} on record, last reached {when(rival)}, {extent(finding)}{ending}"
+      == "{opening(finding)}, which ties its {name} {record}, last reached {when(rival)}, {extent(finding)}{ending}"
   }
 
   // The years are counted from the rival, and the figure and dates after "since" are the rival's.
@@ -74,7 +81,7 @@ pub fn sentence(finding: Finding) -> Text {
         else => "fifth"
       }
 
-      ", and its {if own.is_joint { "joint " } else { "" }}{rank} {name} on record, {extent(finding)}"
+      ", and its {if own.is_joint { "joint " } else { "" }}{rank} {name} {record}, {extent(finding)}"
     } else {
       ""
     }
