@@ -22,13 +22,14 @@ They cover every kind of claim, with `m` on or off.
 12. A placing is never better or worse than the readings in the files bear out.
 13. A shared place is always called joint, and no other is.
 14. A placing plays no part in which claims are listed or dropped, or in their headlines, rarity or order.
+15. A sentence says "on record" without "up to then" only if the town has no later reading of what it measures.
 
 ## Other rules
 **Comparing**
 - The day that's reported on is at first the latest with a reading, up to the computer's date. A sentence gives its date and never says "today", so an old file can't make it false.
 - Rarity counts observed days, and not the years that a claim reaches back. So the wettest day in nine years outranks the warmest 9 January in sixty.
 - A claim is listed only if its rarity is at least 1 in 10. A tied record's rarity is shared among the days that hold it, unless the wait since the last of them is longer. It never counts more days than it beat.
-- Days after the one that's being reported on are ignored.
+- Days after the one that's being reported on play no part in which claims are listed, or in their headlines, places, gaps, rarity or order. They only add "up to then" to the sentence. Any later reading does that, even one in another month than the claim's, or dated after the computer's date.
 - A claim about several days needs a reading for each of its own. Its rivals include runs that overlap it, so a storm isn't claimed again as it passes.
 - A past run with a gap is still a rival if the rain that was observed is enough. A run of temperatures with a gap isn't compared.
 - Runs of warm or cold days are compared by their highs.

@@ -24,6 +24,8 @@ Press `p`, and it prints:
 
 It opens on the latest day that has a reading, or on `--date 2026-07-20`. If the window is too small for the whole sentence, it says "Enlarge the window" instead, and `p` still prints it.
 
+If the town has a later reading of what a claim measures, whatever its figure, the sentence says "on record up to then" in place of "on record". For a mean, that takes a later day with both a high and a low.
+
 ## Station histories
 Each file is a CSV, with its rows in any order.
 
@@ -74,7 +76,7 @@ A period that lacks more than a tenth withholds nothing, and the sentence counts
 The proofs start from the parsed readings, and end at the text of the sentence. The keys, the drawing and the printing are only tested, and the proofs don't rule out a crash.
 
 The rules below compare "today", the day on the screen, with earlier readings:
-- Later days are ignored, even if they're in the files. "On record" and a placing mean up to that day.
+- Later days aren't compared, even if they're in the files. A record and a placing hold up to that day.
 - A past run of days, month or year that lacks a day is compared only for the wettest, by the rain that was observed. So one that's said to equal today's may really have exceeded it.
 - Days before the town's first reading of a measure aren't counted as missing.
 
@@ -92,6 +94,7 @@ Some definitions behind these are only tested: which reading each kind of claim 
 
 **The sentence:**
 - It says "ties" for a tie, as the headline does. It gives the count of missing days whenever there are any.
+- "On record" is followed by "up to then" if and only if the town has a later reading of what the claim measures. That goes for records, ties and placings.
 - It opens with today's dates and figure, and the dates and figure after "since" are the rival's. Any placing comes straight after those, with the right place, and with "joint" if and only if it's shared.
 - A figure comes from the readings on those dates, and a mean is right to the nearest hundredth.
 - "In nine years" counts whole years since the rival ended, here and in the headline. For a month or a year, it's the difference between the two years.
@@ -105,7 +108,7 @@ The rest of the wording is only tested: the claim's name, such as "wettest start
 - No listed claim implies another, by the program's own test of implying.
 - The sentence that's chosen for printing is the selected claim's, and a claim that's open is the selected one.
 
-These are only tested: that every claim which qualifies is found, each claim's topic and rarity, which claims `m` keeps, that the test of implying misses no case, and that a placing has no effect on what's listed or on the order.
+These are only tested: that every claim which qualifies is found, each claim's topic and rarity, which claims `m` keeps, that the test of implying misses no case, and that neither a placing nor a later day has any effect on what's listed or on the order.
 
 **An open claim:**
 - Each rival really happened, and is said to have exceeded or equaled today's if and only if it did.
@@ -118,8 +121,9 @@ These are only tested: that every claim which qualifies is found, each claim's t
 These run on made-up histories in °C and mm, from both hemispheres, that are full of ties and gaps:
 - A slow model lists the contests and chooses the seasons for itself. It checks each claim's rival, placing, gaps and rarity, and the rows that it opens into (src/model.tests).
 - Each headline and sentence is written again from the readings (src/read_aloud.tests).
+- Later readings are added, to see that they change nothing but "up to then" (src/read_aloud.tests).
 - Corrections to each past reading are tried, to see that a claim is dropped just when it follows from another (src/implying.tests). For a month or a year, that test goes through the earlier years instead.
 
-Months and years have histories of their own for all three, with leap days, and gaps of about a tenth of a period. Placings have their own for the first two, which reach every place and begin on either side of ten years back.
+Months and years have histories of their own for all four, with leap days, and gaps of about a tenth of a period. Placings have their own for the first three, which reach every place and begin on either side of ten years back.
 
 Drawn rows check that files are joined without losing or moving a reading, and refused at the first row that clashes with another. Drawn keys check that `p` chooses the sentence on the screen. Drawn closures check that no season splits a winter. Examples check the refusals, the thresholds, US units and the screens. Thousands of window sizes check that the sentence is whole or absent. Scripts run the built program on the sample towns, in small windows, with `m` on and for a placing, and on 24 towns of 150 years. Nothing has been run on a real station's file.

@@ -152,6 +152,13 @@ fn Town.first_day_with_both(self) -> Day {
   start
 }
 
+pub fn Town.has_reading_after(self, gauge: Gauge, day: Day) -> Bool {
+  claim result == any later: Int { later > day and @reading(gauge, later) is not none }
+
+  series = @series(if gauge is :only(measure) { measure } else { :high })
+  any later in day + 1..series.first + series.readings.size { @reading(gauge, later) is not none }
+}
+
 // Returns the measures that the town has a reading of, on any day.
 pub fn Town.measured(self) -> List<Measure> {
   Measure.all.filter(measure => not @series(measure).readings.is_empty())

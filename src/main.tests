@@ -44,7 +44,7 @@ test "p prints the chosen claim, and nothing else, on standard output" with scen
     process.type_text("p")
     expect process.wait_for_exit(5s) == 0
     expect process.stdout()
-      == "On 31 December 1999, Ashby had 30 mm of rain, its wettest day on record, "
+      == "On 31 December 1999, Ashby had 30 mm of rain, its wettest day on record up to then, "
         + "in readings that go back to January 1990, although readings are missing for 3,640 of the days compared.\n"
   })
 }

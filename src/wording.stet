@@ -104,6 +104,13 @@ fn opening(finding: Finding) -> Text {
   "{capitalized(when(finding.today))}, {finding.town.name} had {evidence(finding)}"
 }
 
+// A finding is judged against earlier days alone, so a later one may have beaten it.
+fn on_record(finding: Finding) -> Str {
+  has_later_reading =
+    finding.town.value.has_reading_after(finding.contest.gauge(), finding.today.last)
+  if has_later_reading { "on record up to then" } else { "on record" }
+}
+
 fn extent(finding: Finding) -> Text {
   start = date_of(finding.first_day())
   "in readings that go back to {month_name(start)} {start.year}"
@@ -114,9 +121,9 @@ fn comparison(finding: Finding) -> Text {
 
   title = superlative(finding)
   match finding.standing {
-    :record => "its {title} on record, {extent(finding)}"
+    :record => "its {title} {on_record(finding)}, {extent(finding)}"
     :tied(rival) =>
-      "which ties its {title} on record, last reached {when(rival)}, {extent(finding)}"
+      "which ties its {title} {on_record(finding)}, last reached {when(rival)}, {extent(finding)}"
     :since(rival) => {
       reach = if in_years(finding, rival) is some(years) { " {years}," } else { "" }
       feat = if finding.contest is :season(_) { "" } else { "the {amount(finding, rival)} of " }
@@ -129,7 +136,7 @@ fn comparison(finding: Finding) -> Text {
 fn placing_clause(finding: Finding) -> Text {
   placing = finding.placing else return ""
   joint = if placing.is_joint { "joint " } else { "" }
-  ", and its {joint}{ordinal(placing.place)} {superlative(finding)} on record, {extent(finding)}"
+  ", and its {joint}{ordinal(placing.place)} {superlative(finding)} {on_record(finding)}, {extent(finding)}"
 }
 
 table ordinal(place: Place) -> Str {

@@ -73,6 +73,6 @@ assert sentence == (
     f"From 1 January to 31 December 2026, {town} had temperatures averaging "
     f"{float(round(means[2026], 2)):g}°C, its warmest year in {2026 - rival} years, "
     f"since the {float(round(means[rival], 2)):g}°C of 1 January to 31 December {rival}, "
-    "and its second warmest year on record, in readings that go back to January 1877, "
+    "and its second warmest year on record up to then, in readings that go back to January 1877, "
     f"although readings are missing for {missing} of the days compared.\n"
 ), sentence
