@@ -253,3 +253,22 @@ test "--date prints a day that a later one has beaten as on record up to then" w
         + "in readings that go back to January 2015.\n"
   })
 }
+
+test "two flag columns are ignored, and two rain columns are refused" with scenarios {
+  with_files(() => {
+    var rows = ""
+    for day in fixtures.day("2026-01-01")..=fixtures.day("2027-01-08") {
+      rows.add("{history.date_of(day)},10,,2,,0\n")
+    }
+
+    rows.add("2027-01-09,20,,2,,0\n")
+    scenarios.write_file("Ashby.csv", "date,high,flag,low,flag,rain\n{rows}")
+    process = start_showing("Ashby.csv --date 2027-01-09", "Warmest day on record")
+    expect print_first_claim(process)
+      == "On 9 January 2027, Ashby had a high of 20°C, its warmest day on record, "
+        + "in readings that go back to January 2026.\n"
+
+    scenarios.write_file("Ashby.csv", "date,high,rain,low,flag,PRCP\n{rows}")
+    expect_refusal("Ashby.csv", "Ashby.csv, line 1: there's more than one rain column")
+  })
+}
