@@ -202,3 +202,49 @@ test "extreme weather beside a code is still a reading" {
   for cell in ["-98.9", "-99.1", "-100"] { expect is_accepted(cell, :low, :us) }
   for cell in ["998.9", "999.1", "1000"] { expect is_accepted(cell, :rain, :metric) }
 }
+
+// A column that may be added to a file, what it's for, and a cell for it.
+table Extra    | heading: Str | purpose: Str | cell: Str {
+  flag         | "flag"       | ""           | "X"
+  capital_flag | " Flag"      | ""           | "99"
+  unnamed      | ""           | ""           | ""
+  space        | " "          | ""           | "7"
+  snow         | "SNOW"       | ""           | "-9999"
+  date         | "Date "      | "date"       | "1970-01-01"
+  town         | "town"       | "town"       | "Default"
+  noaa_town    | "NAME"       | "town"       | "Default"
+  station      | "STATION"    | "station"    | "Default"
+  high         | "high"       | "high"       | "9"
+  noaa_high    | "TMAX"       | "high"       | "9"
+  low          | "Low"        | "low"        | "1"
+  noaa_low     | "tmin"       | "low"        | "1"
+  noaa_rain    | "PRCP"       | "rain"       | "2"
+}
+
+fn file_with(before: [Extra], after: [Extra]) -> Text {
+  headings =
+    before.map(extra => extra.heading) + ["date", "rain"] + after.map(extra => extra.heading)
+  cells = before.map(extra => extra.cell) + ["1970-01-01", "2"] + after.map(extra => extra.cell)
+  "{headings.join(",")}\n{cells.join(",")}\n"
+}
+
+test "an unused column changes nothing, and a second one for anything else is refused by name" (
+  extras: List<(Extra, Bool)>,
+) {
+  var before = List<Extra>(), after = List<Extra>(), purposes = Set.of<Str>(["date", "rain"])
+  for (extra, goes_first) in extras {
+    if extra.purpose != "" and not purposes.add(extra.purpose) {
+      expect refusal(file_with(before, after + [extra]))
+        == "1: there's more than one {extra.purpose} column"
+      continue
+    }
+
+    if goes_first { before.push(extra) } else { after.push(extra) }
+    used = (before + after).filter(column => column.purpose != "")
+    expect load([file_with(before, after)]) == load([file_with([], used)])
+  }
+}
+
+test "a doubled column is refused on the line that the headings are on" {
+  expect refusal("\n\ndate,low,low\n") == "3: there's more than one low column"
+}
