@@ -31,13 +31,21 @@ pub fn Archive.new(units: Units) -> Archive { Archive { units, towns: Map() } }
 // Adds a file's readings. If it has no column for the town, they belong to `default_town`.
 pub fn Archive.add_file(edit self, text: Str, default_town: Str) {
   {
-    var reader = csv.named_reader(text, ',')
-    reader.rename_columns(name => usual_heading(name.trim().lower_ascii()))
-    columns = find_columns(reader.names)
+    // A named reader would refuse any repeated heading, even one that isn't used.
+    var reader = csv.reader(text, ',')
+    _ = reader.next()
+    headings = reader.row.map(name => usual_heading(name.trim().lower_ascii()))
+    columns = find_columns(headings, reader.line)
 
     // A file with no rows still stands for its town, which hasn't reported.
     if columns.town is none { _ = @add_town(default_town, 1) }
-    while reader.next() { @add_row(reader.row, reader.line, columns, default_town) }
+    while reader.next() {
+      if reader.row.size != headings.size {
+        fail csv.ParseError { line: reader.line, kind: :wrong_cell_count }
+      }
+
+      @add_row(reader.row, reader.line, columns, default_town)
+    }
   } catch csv.ParseError(e) {
     fail BadLine { line: e.line, reason: "{e.kind.message()}" }
   }
@@ -64,17 +72,27 @@ fn usual_heading(heading: Str) -> Text {
   }
 }
 
-fn find_columns(headings: [Text]) -> Columns {
-  date = headings.find("date") else fail BadLine { line: 1, reason: "there's no date column" }
-  measures =
-    Measure.all.filter_map(measure => headings.find(measure.label).map(at => (measure, at)))
+fn find_columns(headings: [Text], line: Int) -> Columns {
+  date = find_column(headings, "date", line)
+    else fail BadLine { line: 1, reason: "there's no date column" }
+  measures = Measure.all.filter_map(
+    measure => find_column(headings, measure.label, line).map(at => (measure, at))
+  )
   if measures.is_empty() {
     fail BadLine { line: 1, reason: "there's no high, low or rain column" }
   }
 
   // A station's id names the town if nothing else does, or stations would be mixed up.
-  station = headings.find("station")
-  Columns { date, town: headings.find("town") else station, station, measures }
+  station = find_column(headings, "station", line)
+  Columns { date, town: find_column(headings, "town", line) else station, station, measures }
+}
+
+fn find_column(headings: [Text], name: Str, line: Int) -> Int? {
+  if headings.count(heading => heading == name) > 1 {
+    fail BadLine { line, reason: "there's more than one {name} column" }
+  }
+
+  headings.find(name)
 }
 
 fn Archive.add_row(edit self, cells: [Text], line: Int, columns: Columns, default_town: Str) {

@@ -48,7 +48,11 @@ test "a bad line is refused, with its number" {
   expect refusal("town,date,low\n ,2026-01-01,1\n") == "2: the town is blank"
   expect refusal("date,low\n2026-01-01,1\n2026-01-01,2\n")
     == "3: Default already has a different low for 2026-01-01"
-  expect refusal("date,low\n2026-01-01,1,2\n").starts_with("2: ")
+  for row in ["2026-01-01,1,2", "2026-01-01"] {
+    expect refusal("date,low\n{row}\n")
+      == "2: a row has a different number of cells than the header"
+  }
+
   expect refusal("date,high,tmax\n").starts_with("1: ")
   for cell in ["T", "1.2345", "warm"] {
     expect refusal("date,low\n2026-01-01,{cell}\n")
