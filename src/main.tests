@@ -272,3 +272,43 @@ test "two flag columns are ignored, and two rain columns are refused" with scena
     expect_refusal("Ashby.csv", "Ashby.csv, line 1: there's more than one rain column")
   })
 }
+
+// Returns a row for each day from `first` to `last`. Its high is 10, except for 40 on 1 July 2020
+// and 20 on 9 January 2027, and `rest` gives the cells after that.
+fn warm_day_rows(first: Str, last: Str, rest: fn(Str) -> Text) -> Text {
+  var text = ""
+  for day in fixtures.day(first)..=fixtures.day(last) {
+    date = "{history.date_of(day)}"
+    high = match date {
+      "2020-07-01" => 40
+      "2027-01-09" => 20
+      else => 10
+    }
+
+    text.add("{date},{high},{rest(date)}\n")
+  }
+
+  text
+}
+
+const second_warmest = "had a high of 20°C, its warmest day in six years, since the 40°C of "
+  + "1 July 2020, and its second warmest day on record, in readings that go back to January 2015.\n"
+
+fn write_note(note: Str, dates: [Str]) {
+  rows = warm_day_rows("2015-01-01", "2027-01-09", date => if dates.has(date) { note } else { "" })
+  scenarios.write_file("Ashby.csv", "date,high,notes\n{rows}")
+}
+
+test "ditto marks are refused, and a quoted note on one line isn't" with scenarios {
+  with_files(() => {
+    write_note(`"hail, 2"" deep"`, ["2020-06-30"])
+    expect print_first_claim(start_showing("Ashby.csv --date 2027-01-09", "On air"))
+      == "On 9 January 2027, Ashby {second_warmest}"
+
+    write_note(`"`, ["2020-06-30", "2020-07-01"])
+    expect_refusal(
+      "Ashby.csv",
+      "Ashby.csv, line 2009: a cell spans lines, since its quote isn't closed on this one",
+    )
+  })
+}
