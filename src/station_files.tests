@@ -252,3 +252,62 @@ test "an unused column changes nothing, and a second one for anything else is re
 test "a doubled column is refused on the line that the headings are on" {
   expect refusal("\n\ndate,low,low\n") == "3: there's more than one low column"
 }
+
+// What an unused column may hold, and whether it opens a quote that its line doesn't close.
+table Note          | cell: Str              | is_good: Bool | spans_lines: Bool {
+  blank             | ""                     | true          | false
+  word              | "hail"                 | true          | false
+  empty_quotes      | `""`                   | true          | false
+  quoted            | `"hail, 2"" deep"`     | true          | false
+  inches            | `2" of snow`           | false         | false
+  after_quote       | `"hail" again`         | false         | false
+  ditto             | `"`                    | false         | true
+  unclosed          | `"2"" deep`            | false         | true
+  two_lines         | "\"hail\nand snow\""   | false         | true
+  two_windows_lines | "\"hail\r\nand snow\"" | false         | true
+  two_mac_lines     | "\"hail\rand snow\""   | false         | true
+  blank_lines       | "\"\n\""               | false         | true
+}
+
+// The first note is the column's heading, and the rest are on rows that may have nothing else.
+test "whatever the notes say, every row is read, or the first bad line is refused" (
+  notes: List<(Note, Bool)>,
+  is_first_column: Bool,
+  has_windows_lines: Bool,
+) {
+  var text = "", plain = "", expected: (Int, Note)? = none
+  for at, (note, has_reading) in notes + [(Note.blank, true)] {
+    cells: Text = if at == 0 {
+      "date,high"
+    } else if has_reading {
+      "{date_of(at)},{at % 60}"
+    } else {
+      ","
+    }
+
+    lacks_date = at > 0 and not has_reading and note is not :blank | :empty_quotes
+    if (lacks_date or not note.is_good) and expected is none {
+      expected = (text.count("\n") + 1, note)
+    }
+
+    text.add(if is_first_column { "{note.cell},{cells}" } else { "{cells},{note.cell}" })
+    text.add(if has_windows_lines { "\r\n" } else { "\n" })
+    plain.add("{cells}\n")
+  }
+
+  if expected is some((line, note)) {
+    expect refusal(text).starts_with("{line}: ")
+    expect refusal(text).contains("spans lines") == note.spans_lines
+  } else {
+    expect load([text]) == load([plain])
+  }
+}
+
+test "a reading or a name that spans lines is refused too" {
+  row = each("\"A\nB\",1970-01-01,1", "A,\"1970-01-01\n\",1", "A,1970-01-01,\"1\n\"", "\"A\nB\",1")
+  expect refusal("town,date,low\n\n{row}\n").starts_with("3: a cell spans lines")
+}
+
+test "a quote that's left open on the last line spans nothing" {
+  expect refusal("date,low,notes\n1970-01-01,1,\"hai{each("", "l\n")}") == "2: a quote isn't closed"
+}
