@@ -34,6 +34,7 @@ Each file is a CSV, with its rows in any order.
     2027-01-09,Ashby,13.5,,T
 
 - It needs `date`, and any of `high`, `low` and `rain`. Without `town`, the file's name is the town. NOAA's headings work too: NAME or STATION, TMAX, TMIN and PRCP.
+- A cell that spans lines is refused, in any column, since ditto marks (`"`) would hide the rows between them. A quoted cell on one line is fine.
 - Two columns for the date, the town, the station or one measure are refused.
 - Any other column is ignored, whatever its heading. A row under the list says what a town has no reading of, as in "Not in the files: Ashby (rain)".
 - Readings are in °C and mm, or with `--units us` in °F and inches, and not in tenths of those.
@@ -127,4 +128,4 @@ These run on made-up histories in °C and mm, from both hemispheres, that are fu
 
 Months and years have histories of their own for all four, with leap days, and gaps of about a tenth of a period. Placings have their own for the first three, which reach every place and begin on either side of ten years back.
 
-Drawn rows check that files are joined without losing or moving a reading, and refused at the first row that clashes with another. Drawn headings check that an unused column changes nothing. Drawn keys check that `p` chooses the sentence on the screen. Drawn closures check that no season splits a winter. Examples check the refusals, the thresholds, US units and the screens. Thousands of window sizes check that the sentence is whole or absent. Scripts run the built program on the sample towns, in small windows, with `m` on and for a placing, and on 24 towns of 150 years. Nothing has been run on a real station's file.
+Drawn rows check that files are joined without losing or moving a reading, and refused at the first row that clashes with another. Drawn headings and notes check that an unused column changes nothing, and hides no row. Drawn keys check that `p` chooses the sentence on the screen. Drawn closures check that no season splits a winter. Examples check the refusals, the thresholds, US units and the screens. Thousands of window sizes check that the sentence is whole or absent. Scripts run the built program on the sample towns, in small windows, with `m` on and for a placing, and on 24 towns of 150 years. Nothing has been run on a real station's file.

@@ -23,6 +23,8 @@ const codes_within_range: List<Int> = [
   -99_000, -99_900, -99_990, -99_999, 999_000, 999_900, 999_990, 999_999,
 ]
 
+const spans_lines = "a cell spans lines, since its quote isn't closed on this one"
+
 // Where each kind of cell is in a row.
 type Columns { date: Int, town: Int?, station: Int?, measures: List<(Measure, Int)> }
 
@@ -30,25 +32,37 @@ pub fn Archive.new(units: Units) -> Archive { Archive { units, towns: Map() } }
 
 // Adds a file's readings. If it has no column for the town, they belong to `default_town`.
 pub fn Archive.add_file(edit self, text: Str, default_town: Str) {
-  {
-    // A named reader would refuse any repeated heading, even one that isn't used.
-    var reader = csv.reader(text, ',')
-    _ = reader.next()
-    headings = reader.row.map(name => usual_heading(name.trim().lower_ascii()))
-    columns = find_columns(headings, reader.line)
+  // A named reader would refuse any repeated heading, even one that isn't used.
+  var reader = csv.reader(text, ',')
+  _ = next_row(edit reader, text)
+  headings = reader.row.map(name => usual_heading(name.trim().lower_ascii()))
+  columns = find_columns(headings, reader.line)
 
-    // A file with no rows still stands for its town, which hasn't reported.
-    if columns.town is none { _ = @add_town(default_town, 1) }
-    while reader.next() {
-      if reader.row.size != headings.size {
-        fail csv.ParseError { line: reader.line, kind: :wrong_cell_count }
-      }
-
-      @add_row(reader.row, reader.line, columns, default_town)
+  // A file with no rows still stands for its town, which hasn't reported.
+  if columns.town is none { _ = @add_town(default_town, 1) }
+  while next_row(edit reader, text) {
+    if reader.row.size != headings.size {
+      fail BadLine { line: reader.line, reason: "{csv.ErrorKind.wrong_cell_count.message()}" }
     }
-  } catch csv.ParseError(e) {
-    fail BadLine { line: e.line, reason: "{e.kind.message()}" }
+
+    @add_row(reader.row, reader.line, columns, default_town)
   }
+}
+
+// CSV lets a quoted cell span lines, but then a stray quote could swallow the rows that follow it.
+// The first such cell starts on the line that its row does.
+fn next_row(edit reader: csv.Reader, text: Str) -> Bool {
+  has_row = reader.next() catch e {
+    last_line = if e.kind is :unclosed_quote { text.lines().size } else { e.line }
+    reason: Text = if last_line > reader.line { spans_lines } else { "{e.kind.message()}" }
+    fail BadLine { line: reader.line, reason }
+  }
+
+  if reader.row.any(cell => cell.has('\n') or cell.has('\r')) {
+    fail BadLine { line: reader.line, reason: spans_lines }
+  }
+
+  has_row
 }
 
 // Returns the towns in alphabetical order.
