@@ -312,3 +312,18 @@ test "ditto marks are refused, and a quoted note on one line isn't" with scenari
     )
   })
 }
+
+test "AYDIN's archive and Aydın's recent file are one town" with scenarios {
+  with_files(() => {
+    (archived, recent) = each(("AYDIN", "Aydın"), ("İZMİR", "İzmir"), ("IZMIR", "İzmir"))
+    for (file, town, first, last) in [
+      ("archive.csv", archived, "2015-01-01", "2025-12-31"),
+      ("recent.csv", recent, "2026-01-01", "2027-01-09"),
+    ] {
+      scenarios.write_file(file, "date,high,town\n" + warm_day_rows(first, last, _ => town))
+    }
+
+    expect print_first_claim(start_showing("archive.csv recent.csv --date 2027-01-09", "On air"))
+      == "On 9 January 2027, {archived} {second_warmest}"
+  })
+}
