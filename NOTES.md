@@ -24,6 +24,7 @@ They cover every kind of claim, with `m` on or off.
 14. A placing plays no part in which claims are listed or dropped, or in their headlines, rarity or order.
 15. A sentence says "on record" without "up to then" only if the town has no later reading of what it measures.
 16. A column that the program doesn't use never changes a claim. Every row is read, or the file is refused.
+17. Names that differ only in case are one town, whatever the order of the files.
 
 ## Other rules
 **Comparing**
@@ -66,7 +67,8 @@ They cover every kind of claim, with `m` on or off.
 - A cell spans lines if it holds a line feed or a carriage return, or if its quote is still open when the next line begins. That goes for a heading too.
 - A row of blank cells is skipped. One with just a note has no date, so it stops the program.
 - A reading has at most three decimal places, and lies within -95 to 65°C, -140 to 150°F, 0 to 2,000 mm or 0 to 80 inches. That refuses a code for "missing" such as -9999. The codes -99°F and 999 mm are refused too, with or without more nines after the point.
-- Two different readings for one town, day and measure stop the program. Town names are matched whatever their case.
+- Two different readings for one town, day and measure stop the program.
+- A town is named as it was first read.
 - A low above that day's high stops the program, on any date, at whichever of the two was read second. Equal figures are fine.
 - A town's second station id stops the program where it first appears, even in a row with no readings. Spaces around an id don't count, but its case does. An id that stands in for a missing name is still an id.
 

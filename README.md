@@ -40,7 +40,7 @@ Each file is a CSV, with its rows in any order.
 - Readings are in °C and mm, or with `--units us` in °F and inches, and not in tenths of those.
 - A blank cell, `M`, `NA` or an absent row is missing. A code such as -9999, -99 or 999.9 is refused. `T`, a trace of rain, counts as none.
 - A day whose low is above its high is refused.
-- A town can be spread over several files, such as an archive and this morning's readings.
+- A town can be spread over several files, such as an archive and this morning's readings. Its name's case doesn't matter, and I, İ, ı and i are one letter. Other accents count, so MACON and Mâcon are two towns.
 - A town with two STATION ids is refused. Rename one to keep them apart, or remove the column to join them. A row with no id joins its town by name.
 
 It has three limits, each of which can make a false claim with no warning:
@@ -128,4 +128,4 @@ These run on made-up histories in °C and mm, from both hemispheres, that are fu
 
 Months and years have histories of their own for all four, with leap days, and gaps of about a tenth of a period. Placings have their own for the first three, which reach every place and begin on either side of ten years back.
 
-Drawn rows check that files are joined without losing or moving a reading, and refused at the first row that clashes with another. Drawn headings and notes check that an unused column changes nothing, and hides no row. Drawn keys check that `p` chooses the sentence on the screen. Drawn closures check that no season splits a winter. Examples check the refusals, the thresholds, US units and the screens. Thousands of window sizes check that the sentence is whole or absent. Scripts run the built program on the sample towns, in small windows, with `m` on and for a placing, and on 24 towns of 150 years. Nothing has been run on a real station's file.
+Drawn rows check that files are joined without losing or moving a reading, and refused at the first row that clashes with another. Drawn headings and notes check that an unused column changes nothing, and hides no row. Every letter that has a case is tried in a town's name. Drawn keys check that `p` chooses the sentence on the screen. Drawn closures check that no season splits a winter. Examples check the refusals, the thresholds, US units and the screens. Thousands of window sizes check that the sentence is whole or absent. Scripts run the built program on the sample towns, in small windows, with `m` on and for a placing, and on 24 towns of 150 years. Nothing has been run on a real station's file.
