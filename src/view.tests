@@ -559,3 +559,33 @@ test "yesterday's tie is on record up to then" {
     == "On 8 January 2027, Ashby had a high of 20°C, which ties its warmest day on record up to "
       + "then, last reached on 1 July 2020, in readings that go back to January 2015."
 }
+
+test "at any width, a space or an ellipsis comes before each figure in an open claim" {
+  (measure, usual, today) = each(
+    ("rain", "6.3", "987.125"),
+    ("rain", "0.4", "9.9"),
+    ("low", "-3.5", "-44.25"),
+    ("high", "8.7", "55.5"),
+  )
+  var app = steady_app("2015-03-01", [
+    "{measure} 2015-01-01..2015-03-01 {usual}",
+    "{measure} 2015-02-27",
+    "{measure} 2015-03-01 {today}",
+  ])
+  app.open()
+
+  // Three characters are enough to know a figure by, even if it's cut short.
+  starts = [usual[..3], today[..3], "mis"]
+  var session = ui.Session.new((80, 60))
+  for columns in 1..=120 {
+    session.resize((columns, 60))
+    screen = render(edit session, edit app)
+    for start in starts {
+      expect columns < 40 or screen.contains(start)
+      unparted = screen.lines()
+        .filter(row => row.replace(" {start}", "").replace("…{start}", "").contains(start))
+        .filter(row => row.contains("││"))
+      expect unparted == []
+    }
+  }
+}
