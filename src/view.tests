@@ -562,16 +562,13 @@ test "yesterday's tie is on record up to then" {
 
 test "at any width, a space or an ellipsis comes before each figure in an open claim" {
   (measure, usual, today) = each(
-    ("rain", "6.3", "987.125"),
-    ("rain", "0.4", "9.9"),
-    ("low", "-3.5", "-44.25"),
-    ("high", "8.7", "55.5"),
+    (history.Measure.rain, "6.3", "987.125"),
+    (history.Measure.rain, "0.4", "9.9"),
+    (history.Measure.low, "-3.5", "-44.25"),
+    (history.Measure.high, "8.7", "55.5"),
   )
-  var app = steady_app("2015-03-01", [
-    "{measure} 2015-01-01..2015-03-01 {usual}",
-    "{measure} 2015-02-27",
-    "{measure} 2015-03-01 {today}",
-  ])
+  last = "2000-03-01"
+  var app = App([ashby(measure, usual, last, ["2000-02-28", "{last} {today}"])], day(last))
   app.open()
 
   // Three characters are enough to know a figure by, even if it's cut short.
