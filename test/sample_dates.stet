@@ -43,8 +43,24 @@ fn check_first_day(columns: tui.Dimension) {
   }
 }
 
+const frosts =
+  "From 27 October 2026 to 9 January 2027, Coldwell had 75 days in a row with a frost, "
+    + "its longest run of frosts since the 81 days of 20 November 2025 to 8 February 2026."
+
+fn check_frosts(columns: tui.Dimension, dates: Str) {
+  (rows, _) = visit(columns, "", "q quit")
+  at = rows
+      .filter(row => row.starts_with("1 in "))
+      .find("1 in 335 Coldwell Longest run of frosts since {dates}")
+    else panic("at {columns} columns, the frosts' row is wrong:\n{rows.join("\n")}")
+  (_, output) = visit(columns, "\x1b[B".repeat(at), "Coldwell had 75 days")
+  if not output.contains(frosts + "\r\n") { panic("it didn't print the sentence") }
+}
+
 fn main() {
   io.save("make_stations.py", make_stations)
   _ = exec.output("python3 make_stations.py .", timeout: 60s)
   for columns in 40..=80 { check_first_day(columns) }
+  check_frosts(120, "20 Nov 2025–8 Feb 2026")
+  check_frosts(80, "8 Feb 2026")
 }
