@@ -1,4 +1,5 @@
 // A Session runs the view with no terminal.
+import unicode
 import ./fixtures { ashby, day }
 import ./history { Town }
 
@@ -584,5 +585,35 @@ test "at any width, a space or an ellipsis comes before each figure in an open c
         .filter(row => row.contains("││"))
       expect unparted == []
     }
+  }
+}
+
+test "at any width, a headline is whole, or else has its last day alone, which is cut if need be" {
+  (change, range, last_day) = each(
+    ("2018-12-28..2019-01-06", "28 Dec 2018–6 Jan 2019", "6 Jan 2019"),
+    ("2019-01-28..2019-02-06", "28 Jan–6 Feb 2019", "6 Feb 2019"),
+    ("2019-02-01..2019-02-10", "1–10 Feb 2019", "10 Feb 2019"),
+  )
+  (gap, gaps_cell) = each(("2019-05-01 5", "Gaps"), ("2019-05-01..2019-05-12", "12 days"))
+  frosty = ashby(:low, "5", "2019-10-09", ["{change} -1", "2019-10-05..2019-10-09 -1", gap])
+  var app = App([frosty], day("2019-10-09")), session = ui.Session.new((80, 40))
+  whole = "Longest run of frosts since {range}"
+  for columns in reverse 36..=100 {
+    session.resize((columns, 40))
+    rows = render(edit session, edit app).lines()
+
+    // The headline's room runs from its title to the space before the last column.
+    start = rows[3].find_bytes("Claim") else panic("there's a title")
+    room = rows[3].trim_end().size - gaps_cell.size - 1 - start
+    expected = if whole.char_count() <= room {
+      whole
+    } else {
+      unicode.truncate("Longest run of frosts since {last_day}", room)
+    }
+
+    drawn = rows
+      .filter(row => row.contains("Longest"))
+      .map(row => "{row[start..].trim_suffix("12 days").trim()}")
+    expect drawn == [expected]
   }
 }
