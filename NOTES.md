@@ -76,6 +76,7 @@ They cover every kind of claim, with `m` on or off.
 - `m`, on the list, narrows to the claims about months and years, and the row above the list says so. It combines with the town and the topic, and stays on until it's pressed again. While it's on, no claim is dropped for one that it hides.
 - An open month or year lists every day of the selected period, with its rain or the mean of its high and low.
 - In an open claim, a space parts each date from its figure, or from "missing", at any width. The date is cut to make room.
+- A headline whose range of dates doesn't fit gives only the range's last day. If that doesn't fit either, it's that shorter headline that's cut. The sentence always has the whole range.
 - The list counts the towns that lack one of the day's readings, or have none at all, and names as many as fit in three rows. Narrowed to a town, it warns of just that one.
 - Above that, one row names the measures that a town has no reading of on any date, in the order high, low, rain, and is cut if it doesn't fit. It follows the narrowing, where heat and cold both mean high and low. It leaves out a town with no readings at all.
 - On both screens, the sentence gets its room before the list, the warnings, the rivals and the key help. If its frame can't fit under the title, "Enlarge the window" takes its place. It's hidden while the town dialog would cover any of it.

@@ -1,4 +1,5 @@
 // The main screen, and what each key does.
+import unicode
 import extra/term_ui as ui
 import extra/tui { Run, Style }
 import ./app { App, TownPicker, Unloaded }
@@ -202,9 +203,16 @@ fn claim_cell(finding: Finding, column: Size) {
   match column {
     0 => ui.label("1 in {finding.rarity.with_commas()}", align: :right)
     1 => ui.label(finding.town.name)
-    2 => ui.label(wording.headline(finding), style: styles.of_topic(finding.contest.topic()))
+    2 => headline_cell(finding)
     _ if finding.missing.is_empty() => ui.label("")
     else =>
       ui.label(finding.missing.size.with_noun("day", "days"), style: styles.warning, align: :right)
   }
+}
+
+fn headline_cell(finding: Finding) {
+  ui.with_size(height: :fixed(1), (columns, _) => {
+    is_brief = unicode.display_width(wording.headline(finding)) > columns
+    ui.label(wording.headline(finding, is_brief), style: styles.of_topic(finding.contest.topic()))
+  })
 }

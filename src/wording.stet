@@ -13,8 +13,9 @@ const small_numbers: [Str; 10] = [
   "zero", "one", "two", "three", "four", "five", "six", "seven", "eight", "nine",
 ]
 
-// Returns a few words for a list, such as "Wettest three days in nine years".
-pub fn headline(finding: Finding) -> Text {
+// Returns a few words for a list, such as "Wettest three days in nine years". A brief one gives
+// just the last day of a range of dates.
+pub fn headline(finding: Finding, is_brief: Bool = false) -> Text {
   spec name = capitalized(superlative(finding))
   claim if finding.standing is :record { result == "{name} on record" }
   claim if finding.standing is :tied(_) { result.starts_with("Ties the ") }
@@ -23,6 +24,8 @@ pub fn headline(finding: Finding) -> Text {
     result
       == if years >= 2 {
         "{name} in {number(years)} years"
+      } else if is_brief {
+        "{name} since {short_range(rival.last, rival.last)}"
       } else {
         "{name} since {short_range(rival.first, rival.last)}"
       }
@@ -33,7 +36,8 @@ pub fn headline(finding: Finding) -> Text {
     :record => "{capitalized(title)} on record"
     :tied(_) => "Ties the {title} on record"
     :since(rival) => {
-      reach = in_years(finding, rival) else "since {short_range(rival.first, rival.last)}"
+      first = if is_brief { rival.last } else { rival.first }
+      reach = in_years(finding, rival) else "since {short_range(first, rival.last)}"
       "{capitalized(title)} {reach}"
     }
   }
