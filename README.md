@@ -43,10 +43,17 @@ Each file is a CSV, with its rows in any order.
 - A town can be spread over several files, such as an archive and this morning's readings. Its name's case doesn't matter, and I, İ, ı and i are one letter. Other accents count, so MACON and Mâcon are two towns.
 - A town with two STATION ids is refused. Rename one to keep them apart, or remove the column to join them. A row with no id joins its town by name.
 
-It has three limits, each of which can make a false claim with no warning:
+### Limits
+Files must be strict CSV in UTF-8, with each row on one line. So a note of `2" of snow` stops the program unless it's quoted, as does an accent in another encoding.
+
+Each of these can make a false or misleading claim with no warning:
 - **The wrong `--units`** is trusted. Without `--units us`, 3.1 inches of rain is read out as "3.1 mm".
 - **99.9 mm** is taken as rain, even if the station means it as a code for "missing".
 - **A last row that's cut short** is trusted if it still reads as a number, as when 0.4 becomes 0.
+- **NOAA's quality flags** are ignored, so a flagged reading can set a record.
+- **One station id under two names** is two towns.
+- **A late cold snap** that runs into a new season counts as that season's earliest frost.
+- **An open claim** leaves out runs that overlap one it shows, even stronger ones. A past streak that a gap cut is said to fall short, so check the gaps.
 
 ## What it looks for
 - The warmest and coldest day and night, and the wettest day: of all, for the month, and for the date.
@@ -117,7 +124,7 @@ These are only tested: that every claim which qualifies is found, each claim's t
 - The rival that the sentence names is among them, and is marked. Which others are shown, and whether a season "fell short" or "has a gap", are only tested.
 - Its gaps are the claim's missing days, and add up to the count in the sentence.
 
-**The files:** no town is loaded with a day whose low is above its high, and storing a reading changes no other day's. The rest of reading them is only tested, including that a town has one station id, that no rainfall is below zero, and that good files are accepted.
+**The files:** no town is loaded with a day whose low is above its high, and storing a reading changes no other day's. The rest of reading them is only tested, including that every row is read, that an unused column changes nothing, which names are one town, that a town has one station id, that no rainfall is below zero, and that good files are accepted.
 
 ## What's only tested
 These run on made-up histories in °C and mm, from both hemispheres, that are full of ties and gaps:
@@ -128,4 +135,4 @@ These run on made-up histories in °C and mm, from both hemispheres, that are fu
 
 Months and years have histories of their own for all four, with leap days, and gaps of about a tenth of a period. Placings have their own for the first three, which reach every place and begin on either side of ten years back.
 
-Drawn rows check that files are joined without losing or moving a reading, and refused at the first row that clashes with another. Drawn headings and notes check that an unused column changes nothing, and hides no row. Every letter that has a case is tried in a town's name. Drawn keys check that `p` chooses the sentence on the screen. Drawn closures check that no season splits a winter. Examples check the refusals, the thresholds, US units and the screens. Thousands of window sizes check that the sentence is whole or absent. Scripts run the built program on the sample towns, in small windows, with `m` on and for a placing, and on 24 towns of 150 years. Nothing has been run on a real station's file.
+Drawn rows check that files are joined without losing or moving a reading, and refused at the first row that clashes with another. Drawn headings and notes check that an unused column changes nothing, and hides no row. Every letter that has a case is tried in a town's name. Drawn keys check that `p` chooses the sentence on the screen. Drawn closures check that no season splits a winter. Examples check the refusals, the thresholds, US units and the screens. Thousands of window sizes check that the sentence is whole or absent. Narrow and wide windows check that a figure is parted from its date, and that a headline's range gives way to its last day. Scripts run the built program on the sample towns, in small and narrow windows, with `m` on and for placings, and on 24 towns of 150 years. Nothing has been run on a real station's file.
