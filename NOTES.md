@@ -50,8 +50,6 @@ They cover every kind of claim, with `m` on or off.
 - A "since" claim about one day, a month or a year, or the start to one, gives its place if that's second to fifth. Runs of days, streaks and seasons get none.
 - The place is one more than the number of earlier occasions that exceeded today's, and it's joint if one equaled it. They're judged as the claim's rivals are, so a month with a gap counts only for the wettest, by its observed rain.
 - The claim's own readings must go back ten whole years from the day on the screen. Ten years from 29 February are up on 1 March.
-- A placing is given across missing readings. The sentence, the Gaps column and the open claim then count those before the rival too.
-- A warmest, coldest or driest month or year is listed without its placing if a nearly whole one from before its rival did as well.
 
 **Gaps and implied claims**
 - A record, a tied one or a claim with a placing reaches back to the town's first reading of that measure. Days before that aren't gaps.
