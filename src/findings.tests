@@ -1,11 +1,11 @@
-import ./fixtures { ashby, day, measure_of }
+import ./fixtures { day, measure_of, one_measure_from_2000, steady_from_2015 }
 
 const warmest_day: Contest = :extreme(:warm_day, 1, :all_year)
 const warmest_three_days: Contest = :extreme(:warm_day, 3, :all_year)
 const wettest_three_days: Contest = :extreme(:wet, 3, :all_year)
 
 fn outcome(contest: Contest, changes: [Str], today: Str = "2010-01-09") -> Text {
-  town = ashby(measure_of(contest), "0", today, changes)
+  town = one_measure_from_2000(measure_of(contest), "0", today, changes)
   summary(assess(town, contest, day(today)))
 }
 
@@ -78,7 +78,7 @@ test "a storm isn't claimed again as it passes out of the window" {
 
 // Returns what's claimed of April 2026, whose highs are 12°C where they're usually 10°C.
 fn warm_april(changes: [Str]) -> Text {
-  town = fixtures.steady("2026-04-30", ["high 2026-04-01..2026-04-30 12"] + changes)
+  town = steady_from_2015("2026-04-30", ["high 2026-04-01..2026-04-30 12"] + changes)
   summary(assess(town, :period(:warmest, :month), day("2026-04-30")))
 }
 
@@ -103,7 +103,7 @@ test "a month's gaps are on its own dates, and a day that lacks both readings co
 
 // Returns the place of a claim that's made, in a town whose readings begin in 2015.
 fn placed(contest: Contest, today: Str, changes: [Str]) -> Text {
-  town = fixtures.steady(today, changes)
+  town = steady_from_2015(today, changes)
   found = assess(town, contest, day(today)) else panic("there's a finding")
   Placing { place, is_joint } = found.placing else return "unplaced"
   "{if is_joint { "joint " } else { "" }}{place}"

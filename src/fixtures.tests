@@ -1,7 +1,7 @@
-// Builds station histories for the tests.
+// Builds station histories for the tests. Each is written by `daily_file`, and read as a user's is.
 import time
 import ./contests { Contest }
-import ./history { Day, Measure, Town }
+import ./history { Day, Measure, Town, Units, date_of }
 import ./station_files { Archive }
 
 pub fn day(date: Str) -> Day {
@@ -13,44 +13,73 @@ pub fn measure_of(contest: Contest) -> Measure {
   measure
 }
 
-// Returns a town, Ashby, with the reading `usual` on every day from 1 January 2000 to `last`, apart
-// from the `changes`. Each is a date or FIRST..LAST, and then a reading unless it's missing.
-pub fn ashby(measure: Measure, usual: Str, last: Str, changes: [Str]) -> Frozen<Town> {
-  var cells = Map<Day, Str>()
-  for each_day in day("2000-01-01")..=day(last) { cells[each_day] = usual }
-  for change in changes {
-    (dates, reading) = change.cut(' ')
-    (from, to) = dates.cut_text("..")
-    for each_day in day(from)..=day(to else from) { cells[each_day] = reading else "" }
-  }
-
-  var text = "date,{measure.label}\n", archive = Archive(:metric)
-  for each_day, cell in cells { text.add("{history.date_of(each_day)},{cell}\n") }
-  archive.add_file(text, "Ashby")
-  Frozen.of(archive.into_towns()[0])
-}
-
-// Returns a file in which each day from 1 January 2015 to `last` has a high of 10, a low of 2 and
-// 1 mm of rain, apart from the `changes`. Each is a measure, and then a change as for `ashby`.
-pub fn steady_file(last: Str, changes: [Str]) -> Text {
+// Returns a CSV file with a row for each of the `dates`, which are one date or FIRST..LAST.
+//
+// A column is a heading and then its usual cell, as in "high 10". The column "date" has the date.
+// A change is a heading, dates and then their cell, as in "high 2020-07-01..2020-07-03 25", and it
+// adds any rows that it needs. In both, a cell that's left out is blank.
+pub fn daily_file(columns: [Str], dates: Str, changes: [Str] = []) -> Text {
+  headings = columns.map(column => column.cut(' ').0)
+  usual = columns.map(column => column.cut(' ').1 else "")
   var rows = Map<Day, List<Str>>()
-  for each_day in day("2015-01-01")..=day(last) { rows[each_day] = ["10", "2", "1"] }
+  for each_day in days_in(dates) { rows[each_day] = usual }
   for change in changes {
-    (label, some(rest)) = change.cut(' ') else panic("a change has dates")
-    measure = Measure.from_name(label) else panic("that's a measure")
-    (dates, reading) = rest.cut(' ')
-    (from, to) = dates.cut_text("..")
-    for each_day in day(from)..=day(to else from) { rows[each_day][Int(measure)] = reading else "" }
+    (heading, some(rest)) = change.cut(' ') else panic("a change has dates")
+    (changed_dates, cell) = rest.cut(' ')
+    at = headings.find(heading) else panic("there's no {heading} column")
+    for each_day in days_in(changed_dates) {
+      rows.get_or_insert(each_day, usual)[at] = cell else ""
+    }
   }
 
-  var text = "date,high,low,rain\n"
-  for each_day, cells in rows { text.add("{history.date_of(each_day)},{cells.join(",")}\n") }
+  date_at = headings.find_where(heading => heading.equals_no_case_ascii("date"))
+    else panic("there's no date column")
+  var text = "{headings.join(",")}\n"
+  for each_day, cells in rows {
+    for at, cell in cells {
+      if at == date_at { text.add("{date_of(each_day)}") } else { text.add(cell) }
+      text.push(if at == cells.size - 1 { '\n' } else { ',' })
+    }
+  }
+
   text
 }
 
+fn days_in(dates: Str) -> List<Day> {
+  (first, last) = dates.cut_text("..")
+  history.days_where(day(first), day(last else first) + 1, _ => true)
+}
+
+// Returns the towns in the files. Rows that don't name one belong to `default_town`.
+pub fn read_towns(files: [Str], default_town: Str, units: Units = :metric) -> List<Town> {
+  var archive = Archive(units)
+  for text in files { archive.add_file(text, default_town) }
+  archive.into_towns()
+}
+
+pub fn read_town(file: Str, name: Str = "Ashby", units: Units = :metric) -> Frozen<Town> {
+  Frozen.of(read_towns([file], name, units)[0])
+}
+
+// Returns Ashby, with just one measure, from 1 January 2000 to `last`. A change has no heading.
+pub fn one_measure_from_2000(
+  measure: Measure,
+  usual: Str,
+  last: Str,
+  changes: [Str],
+) -> Frozen<Town> {
+  columns: List<Text> = ["date", "{measure.label} {usual}"]
+  headed = changes.map(change => "{measure.label} {change}")
+  read_town(daily_file(columns, "2000-01-01..{last}", headed))
+}
+
+// Returns a file from 1 January 2015 to `last`, in which a usual day has a high of 10, a low of 2
+// and 1 mm of rain.
+pub fn steady_file_from_2015(last: Str, changes: [Str]) -> Text {
+  daily_file(["date", "high 10", "low 2", "rain 1"], "2015-01-01..{last}", changes)
+}
+
 // Returns Ashby, as it's read from that file.
-pub fn steady(last: Str, changes: [Str]) -> Frozen<Town> {
-  var archive = Archive(:metric)
-  archive.add_file(steady_file(last, changes), "Ashby")
-  Frozen.of(archive.into_towns()[0])
+pub fn steady_from_2015(last: Str, changes: [Str]) -> Frozen<Town> {
+  read_town(steady_file_from_2015(last, changes))
 }

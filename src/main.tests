@@ -1,17 +1,16 @@
 // These tests run the real main on a simulated machine.
 import extra/tui
 import server/scenarios { CommandResult, HostProcess, becomes_true, run_command, start_command }
-import ./fixtures
-
-fn ashby() -> Text {
-  early_days = List.filled_by(11, at => "1990-01-{(at + 1).zero_pad(2)},0\n")
-  "date,rain\n{early_days.join("")}1999-12-31,30\n2999-01-01,0\n"
-}
+import ./fixtures { daily_file, steady_file_from_2015 }
 
 fn with_files(scene: fn()) {
-  history = ashby()
+  // Eleven dry days are followed by a long gap, a storm and a reading from the future.
+  sparse = daily_file(["date", "rain 0"], "1990-01-01..1990-01-11", [
+    "rain 1999-12-31 30",
+    "rain 2999-01-01 0",
+  ])
   files: List<(Str, [u8])> = [
-    ("data/Ashby.csv", history),
+    ("data/Ashby.csv", sparse),
     ("bad.csv", "date,low\n1999-12-31,cold\n"),
     ("blank.csv", "date,low\n1999-12-31,\n"),
     ("empty.csv", "date,low\n"),
@@ -119,16 +118,8 @@ test "a town's name survives being a file's, in any folder and with or without a
   expect file_stem(path) == name
 }
 
-// Returns a file that has a row for each day from 1 December 2026 to 8 January 2027, in which DATE
-// stands for the day.
-fn quiet_days(headings: Str, row: Str) -> Text {
-  var text = "{headings}\n"
-  for day in fixtures.day("2026-12-01")..=fixtures.day("2027-01-08") {
-    text.add(row.replace("DATE", "{history.date_of(day)}") + "\n")
-  }
-
-  text
-}
+// Enough days to make a claim of 9 January 2027. A row that's added after them is on line 41.
+const lead_up = "2026-12-01..2027-01-08"
 
 fn expect_refusal(arguments: Str, message: Str) {
   expect run_command(arguments) == CommandResult { exit_code: 1, stderr: "warmest: {message}\n" }
@@ -142,7 +133,7 @@ fn print_first_claim(process: HostProcess) -> Text {
 
 test "a low above the high is refused, and one that equals it isn't" with scenarios {
   with_files(() => {
-    quiet = quiet_days("date,high,low", "DATE,10,3")
+    quiet = daily_file(["date", "high 10", "low 3"], lead_up)
     scenarios.write_file("Ashby.csv", quiet + "2027-01-09,2,25\n")
     expect_refusal(
       "Ashby.csv",
@@ -168,7 +159,9 @@ test "a low above another file's high is refused in the second file, on any date
   })
 }
 
-fn quiet_station() -> Text { quiet_days("STATION,NAME,DATE,TMAX", "US1,Ashby,DATE,10") }
+fn quiet_station() -> Text {
+  daily_file(["STATION US1", "NAME Ashby", "DATE", "TMAX 10"], lead_up)
+}
 
 test "a town's second station id is refused where it first appears" with scenarios {
   with_files(() => {
@@ -197,7 +190,7 @@ test "a file with no station ids joins a station's town by name" with scenarios 
 }
 
 fn downpour(heading: Str) -> Text {
-  quiet_days("date,high,low,{heading}", "DATE,10,3,1") + "2027-01-09,10,3,80\n"
+  daily_file(["date", "high 10", "low 3", "{heading} 1"], lead_up, ["{heading} 2027-01-09 80"])
 }
 
 test "rain under an unknown heading is said not to be in the files" with scenarios {
@@ -247,7 +240,7 @@ test "what's not in the files follows the narrowing, and leaves out a silent tow
 test "--date prints a day that a later one has beaten as on record up to then" with scenarios {
   with_files(() => {
     highs: List<Str> = ["high 2027-01-08 20", "high 2027-01-09 25"]
-    scenarios.write_file("Ashby.csv", fixtures.steady_file("2027-01-09", highs))
+    scenarios.write_file("Ashby.csv", steady_file_from_2015("2027-01-09", highs))
     expect print_first_claim(start_showing("Ashby.csv --date 2027-01-08", "On air"))
       == "On 8 January 2027, Ashby had a high of 20°C, its warmest day on record up to then, "
         + "in readings that go back to January 2015.\n"
@@ -256,56 +249,42 @@ test "--date prints a day that a later one has beaten as on record up to then" w
 
 test "two flag columns are ignored, and two rain columns are refused" with scenarios {
   with_files(() => {
-    var rows = ""
-    for day in fixtures.day("2026-01-01")..=fixtures.day("2027-01-08") {
-      rows.add("{history.date_of(day)},10,,2,,0\n")
-    }
-
-    rows.add("2027-01-09,20,,2,,0\n")
-    scenarios.write_file("Ashby.csv", "date,high,flag,low,flag,rain\n{rows}")
+    flagged = daily_file(
+      ["date", "high 10", "flag", "low 2", "flag", "rain 0"],
+      "2026-01-01..2027-01-09",
+      ["high 2027-01-09 20"],
+    )
+    scenarios.write_file("Ashby.csv", flagged)
     process = start_showing("Ashby.csv --date 2027-01-09", "Warmest day on record")
     expect print_first_claim(process)
       == "On 9 January 2027, Ashby had a high of 20°C, its warmest day on record, "
         + "in readings that go back to January 2026.\n"
 
-    scenarios.write_file("Ashby.csv", "date,high,rain,low,flag,PRCP\n{rows}")
+    scenarios.write_file("Ashby.csv", flagged.replace("flag,low,flag,rain", "rain,low,flag,PRCP"))
     expect_refusal("Ashby.csv", "Ashby.csv, line 1: there's more than one rain column")
   })
 }
 
-// Returns a row for each day from `first` to `last`. Its high is 10, except for 40 on 1 July 2020
-// and 20 on 9 January 2027, and `rest` gives the cells after that.
-fn warm_day_rows(first: Str, last: Str, rest: fn(Str) -> Text) -> Text {
-  var text = ""
-  for day in fixtures.day(first)..=fixtures.day(last) {
-    date = "{history.date_of(day)}"
-    high = match date {
-      "2020-07-01" => 40
-      "2027-01-09" => 20
-      else => 10
-    }
-
-    text.add("{date},{high},{rest(date)}\n")
-  }
-
-  text
-}
+// Two changes to a high that's usually 10. With both, the sentence ends as `second_warmest` does.
+const warmest_day = "high 2020-07-01 40"
+const warm_today = "high 2027-01-09 20"
 
 const second_warmest = "had a high of 20°C, its warmest day in six years, since the 40°C of "
   + "1 July 2020, and its second warmest day on record, in readings that go back to January 2015.\n"
 
-fn write_note(note: Str, dates: [Str]) {
-  rows = warm_day_rows("2015-01-01", "2027-01-09", date => if dates.has(date) { note } else { "" })
-  scenarios.write_file("Ashby.csv", "date,high,notes\n{rows}")
+fn write_note(note: Str, dates: Str) {
+  changes: List<Str> = [warmest_day, warm_today, "notes {dates} {note}"]
+  noted = daily_file(["date", "high 10", "notes"], "2015-01-01..2027-01-09", changes)
+  scenarios.write_file("Ashby.csv", noted)
 }
 
 test "ditto marks are refused, and a quoted note on one line isn't" with scenarios {
   with_files(() => {
-    write_note(`"hail, 2"" deep"`, ["2020-06-30"])
+    write_note(`"hail, 2"" deep"`, "2020-06-30")
     expect print_first_claim(start_showing("Ashby.csv --date 2027-01-09", "On air"))
       == "On 9 January 2027, Ashby {second_warmest}"
 
-    write_note(`"`, ["2020-06-30", "2020-07-01"])
+    write_note(`"`, "2020-06-30..2020-07-01")
     expect_refusal(
       "Ashby.csv",
       "Ashby.csv, line 2009: a cell spans lines, since its quote isn't closed on this one",
@@ -316,11 +295,11 @@ test "ditto marks are refused, and a quoted note on one line isn't" with scenari
 test "AYDIN's archive and Aydın's recent file are one town" with scenarios {
   with_files(() => {
     (archived, recent) = each(("AYDIN", "Aydın"), ("İZMİR", "İzmir"), ("IZMIR", "İzmir"))
-    for (file, town, first, last) in [
-      ("archive.csv", archived, "2015-01-01", "2025-12-31"),
-      ("recent.csv", recent, "2026-01-01", "2027-01-09"),
+    for (file, town, dates, change) in [
+      ("archive.csv", archived, "2015-01-01..2025-12-31", warmest_day),
+      ("recent.csv", recent, "2026-01-01..2027-01-09", warm_today),
     ] {
-      scenarios.write_file(file, "date,high,town\n" + warm_day_rows(first, last, _ => town))
+      scenarios.write_file(file, daily_file(["date", "high 10", "town {town}"], dates, [change]))
     }
 
     expect print_first_claim(start_showing("archive.csv recent.csv --date 2027-01-09", "On air"))

@@ -1,7 +1,8 @@
-import ./fixtures { day, steady }
+import ./fixtures { day, steady_from_2015 }
 
 fn lineup_on(today: Str, quality: Quality, period: Period, changes: [Str]) -> Lineup {
-  lineup(steady(today, changes).value, quality, period, day(today)) else panic("today takes part")
+  lineup(steady_from_2015(today, changes).value, quality, period, day(today))
+    else panic("today takes part")
 }
 
 // Returns the years whose periods equaled today's, and those that exceeded it.
@@ -40,14 +41,18 @@ test "a period with a gap has a score only in the contest for the wettest" {
 }
 
 test "today's period needs every day's reading" {
-  town =
-    steady("2018-03-09", [each("high 2018-03-01", "low 2018-03-09", "low 2015-01-01..2018-03-01")])
+  town = steady_from_2015("2018-03-09", [
+    each("high 2018-03-01", "low 2018-03-09", "low 2015-01-01..2018-03-01"),
+  ])
   expect lineup(town.value, :warmest, each(Period.all), day("2018-03-09")) is none
   expect lineup(town.value, :driest, :month, day("2018-03-09")) is not none
 }
 
 fn doubts_april(quality: Quality, changes: [Str], first: Str = "2015-01-01") -> Bool {
-  town = steady("2018-04-30", ["high 2018-04-01..2018-04-30 12", "rain 2018-04-01 0"] + changes)
+  town = steady_from_2015(
+    "2018-04-30",
+    ["high 2018-04-01..2018-04-30 12", "rain 2018-04-01 0"] + changes,
+  )
   is_in_doubt(town.value, quality, :month, day(first), day("2018-04-30"))
 }
 

@@ -1,10 +1,10 @@
-import ./fixtures { ashby, day }
+import ./fixtures { day, one_measure_from_2000, steady_from_2015 }
 import ./history { Measure }
 import ./wording
 
 // Names the listed findings for single days and seasons, in a town that's usually at 10°C.
 fn listed(measure: Measure, today: Str, changes: [Str]) -> List<Text> {
-  rank([ashby(measure, "10", today, changes)], day(today)).filter_map(found => {
+  rank([one_measure_from_2000(measure, "10", today, changes)], day(today)).filter_map(found => {
     verdict = match found.standing {
       :record => "record"
       :tied(_) => "tied"
@@ -60,7 +60,7 @@ test "the latest frost says that the rest of its rival's season had none" {
 
 // Returns the headlines about the month, in a town that usually has 1 mm of rain.
 fn month_headlines(today: Str, changes: [Str]) -> List<Text> {
-  rank([ashby(:rain, "1", today, changes)], day(today))
+  rank([one_measure_from_2000(:rain, "1", today, changes)], day(today))
     .filter(found => found.contest is :period(_, :month))
     .map(found => wording.headline(found))
 }
@@ -106,7 +106,7 @@ test "29 dry days say nothing of a February that had 28" {
 }
 
 test "the warmest seven days go by their highs, and don't drop a mean" {
-  town = fixtures.steady("2026-03-07", ["high 2026-03-01..2026-03-07 20"])
+  town = steady_from_2015("2026-03-07", ["high 2026-03-01..2026-03-07 20"])
   headlines = rank([town], day("2026-03-07")).map(found => wording.headline(found))
   expect headlines.has("Warmest seven days on record")
   expect headlines.has("Warmest start to March on record")

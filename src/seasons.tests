@@ -1,10 +1,10 @@
 import ./findings { find_all }
-import ./fixtures { ashby, day }
+import ./fixtures { daily_file, day, one_measure_from_2000, read_town }
 import ./history { Measure }
 
 // Describes the seasonal findings for a town whose readings are usually 10°C.
 fn outcome(today: Str, changes: [Str], measure: Measure = :low) -> Text {
-  find_all(ashby(measure, "10", today, changes), day(today))
+  find_all(one_measure_from_2000(measure, "10", today, changes), day(today))
     .filter_map(found => {
       :season(race) = found.contest else return none
       verdict = match found.standing {
@@ -58,11 +58,9 @@ test "south of the equator, an April frost is early" {
 }
 
 test "a history may start in the calendar's first year, partway through a season" {
-  var town = Town("Ashby", :metric)
-  for each_day in day("0000-01-01")..=day("0001-10-04") { town.lows.put(each_day, 10_000) }
-  town.lows.put(day("0001-10-04"), 0)
+  town = read_town(daily_file(["date", "low 10"], "0000-01-01..0001-10-04", ["low 0001-10-04 0"]))
   race = Race { condition: :frost, edge: :earliest, season: :from_july }
-  lineup = race.lineup(town, day("0001-10-04")) else panic("it's the season's first frost")
+  lineup = race.lineup(town.value, day("0001-10-04")) else panic("it's the season's first frost")
   expect lineup.earlier.map(entry => entry.weight) == [0, 365]
 }
 

@@ -1,9 +1,8 @@
 import tasks
+import ./fixtures
 
 fn load(files: [Str], units: Units = :metric) -> List<Town> {
-  var archive = Archive(units)
-  for text in files { archive.add_file(text, "Default") }
-  archive.into_towns()
+  fixtures.read_towns(files, "Default", units)
 }
 
 fn refusal(text: Str) -> Text {

@@ -1,10 +1,10 @@
 import ./findings { assess }
-import ./fixtures { ashby, day }
+import ./fixtures { day, one_measure_from_2000 }
 import ./history { date_of }
 
 // Describes the dry spell that ends on 9 January 2010, in a town where it usually rains.
 fn dry_spell(changes: [Str]) -> Text {
-  town = ashby(:rain, "1", "2010-01-09", changes)
+  town = one_measure_from_2000(:rain, "1", "2010-01-09", changes)
   found = assess(town, :streak(:dry), day("2010-01-09")) else return "nothing"
   verdict = match found.standing {
     :record => "record"

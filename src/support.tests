@@ -1,10 +1,10 @@
 import ./contests { Contest }
-import ./fixtures { ashby, day }
+import ./fixtures { day, one_measure_from_2000 }
 import ./history { date_of }
 import ./seasons { Race }
 
 fn support_for(contest: Contest, changes: [Str]) -> Support {
-  town = ashby(:rain, "1", "2010-01-09", changes)
+  town = one_measure_from_2000(:rain, "1", "2010-01-09", changes)
   gather(findings.assess(town, contest, day("2010-01-09")) else panic("there's a finding"))
 }
 
@@ -50,7 +50,7 @@ test "missing days in a row are one gap" {
 
 test "a season isn't said to fall short if a gap could hide an earlier frost" {
   frosts = ["2000-01-05 0", "2003-10-20 0", "2005-10-20 0", "2007-10-20 0", "2009-10-04 0"]
-  town = ashby(:low, "10", "2009-10-04", frosts + ["2003-10-04", "2005-10-05"])
+  town = one_measure_from_2000(:low, "10", "2009-10-04", frosts + ["2003-10-04", "2005-10-05"])
   earliest: Contest = :season(Race { condition: :frost, edge: :earliest, season: :from_july })
   found = findings.assess(town, earliest, day("2009-10-04")) else panic("it's a record")
   expect rows(gather(found)) == [

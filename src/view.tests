@@ -1,6 +1,6 @@
 // A Session runs the view with no terminal.
 import unicode
-import ./fixtures { ashby, day }
+import ./fixtures { day, one_measure_from_2000, steady_from_2015 }
 import ./history { Town }
 
 const down = "\x1b[B"
@@ -12,10 +12,13 @@ fn region() -> App {
   last = "2019-10-09"
   storms = ["2010-10-03 50", "2012-01-01..2012-01-12", "2015-05-01 35", "{last} 40"]
   towns = [
-    ashby(:rain, "0", last, storms),
-    renamed(ashby(:high, "10", last, ["2019-08-01 25", "2018-10-09 21", "{last} 20"]), "Orsk"),
-    renamed(ashby(:low, "5", last, [last]), "Tarn"),
-    renamed(ashby(:low, "5", last, ["2018-10-30 -9", "{last} -1"]), "Åby"),
+    one_measure_from_2000(:rain, "0", last, storms),
+    renamed(
+      one_measure_from_2000(:high, "10", last, ["2019-08-01 25", "2018-10-09 21", "{last} 20"]),
+      "Orsk",
+    ),
+    renamed(one_measure_from_2000(:low, "5", last, [last]), "Tarn"),
+    renamed(one_measure_from_2000(:low, "5", last, ["2018-10-30 -9", "{last} -1"]), "Åby"),
   ]
   App(towns, day(last))
 }
@@ -149,9 +152,9 @@ test "the keys still work on a tiny terminal" {
 // Ashby has a storm today, and `count` towns with names `length` long haven't reported.
 fn with_silent_towns(count: Int, length: Int) -> App {
   last = "2000-02-01"
-  silent = ashby(:low, "5", last, [last])
+  silent = one_measure_from_2000(:low, "5", last, [last])
   towns = List.filled_by(count, at => renamed(silent, "T{at}".pad_end(length, 'x')))
-  App([ashby(:rain, "0", last, ["{last} 40"])] + towns, day(last))
+  App([one_measure_from_2000(:rain, "0", last, ["{last} 40"])] + towns, day(last))
 }
 
 test "the last of twelve towns that haven't reported is named" {
@@ -224,8 +227,11 @@ test "what's not in the files takes one row, which starts with the count" {
 // The only claims are Ashby's, under a name that's given, and both warnings are under the list.
 fn storm_in(name: Str) -> App {
   last = "2000-03-01"
-  storm = ashby(:rain, "0", last, ["2000-01-10..2000-01-15", "{last} 40"])
-  App([renamed(storm, name), renamed(ashby(:low, "5", last, [last]), "Tarn")], day(last))
+  storm = one_measure_from_2000(:rain, "0", last, ["2000-01-10..2000-01-15", "{last} 40"])
+  App(
+    [renamed(storm, name), renamed(one_measure_from_2000(:low, "5", last, [last]), "Tarn")],
+    day(last),
+  )
 }
 
 // Leaves just the letters, wherever the rows were broken.
@@ -303,7 +309,9 @@ test "the arrows and p work when the sentence has left no room for the list" {
 }
 
 // Ashby usually has a high of 10, a low of 2 and 1 mm of rain, from 2015 to `last`.
-fn steady_app(last: Str, changes: [Str]) -> App { App([fixtures.steady(last, changes)], day(last)) }
+fn steady_app(last: Str, changes: [Str]) -> App {
+  App([steady_from_2015(last, changes)], day(last))
+}
 
 // Types the keys, and returns the list's rows as they're drawn, without "1 in".
 fn rows_after(edit app: App, keys: Str) -> List<Text> {
@@ -340,7 +348,7 @@ test "the screen shows when m is on, and the key help has it at 80 columns" {
 }
 
 test "m combines with the town and the topic, and stays on until it's pressed again" {
-  warm = fixtures.steady("2026-04-30", ["high 2026-04-01..2026-04-30 12"])
+  warm = steady_from_2015("2026-04-30", ["high 2026-04-01..2026-04-30 12"])
   var app = App(wet_april().towns + [renamed(warm, "Mold")], day("2026-04-30"))
   all = rows_after(edit app, "m")
   expect all.size == 4
@@ -569,7 +577,8 @@ test "at any width, a space or an ellipsis comes before each figure in an open c
     (history.Measure.high, "8.7", "55.5"),
   )
   last = "2000-03-01"
-  var app = App([ashby(measure, usual, last, ["2000-02-28", "{last} {today}"])], day(last))
+  var app =
+    App([one_measure_from_2000(measure, usual, last, ["2000-02-28", "{last} {today}"])], day(last))
   app.open()
 
   // Three characters are enough to know a figure by, even if it's cut short.
@@ -595,7 +604,11 @@ test "at any width, a headline is whole, or else has its last day alone, which i
     ("2019-02-01..2019-02-10", "1–10 Feb 2019", "10 Feb 2019"),
   )
   (gap, gaps_cell) = each(("2019-05-01 5", "Gaps"), ("2019-05-01..2019-05-12", "12 days"))
-  frosty = ashby(:low, "5", "2019-10-09", ["{change} -1", "2019-10-05..2019-10-09 -1", gap])
+  frosty = one_measure_from_2000(:low, "5", "2019-10-09", [
+    "{change} -1",
+    "2019-10-05..2019-10-09 -1",
+    gap,
+  ])
   var app = App([frosty], day("2019-10-09")), session = ui.Session.new((80, 40))
   whole = "Longest run of frosts since {range}"
   for columns in reverse 36..=100 {

@@ -1,4 +1,6 @@
-import ./fixtures { ashby, day, measure_of }
+import ./fixtures {
+  daily_file, day, measure_of, one_measure_from_2000, read_town, steady_from_2015,
+}
 import ./seasons { Race }
 
 const earliest_frost: Contest =
@@ -6,7 +8,7 @@ const earliest_frost: Contest =
 
 // Returns the headline and the sentence for 9 October 2019, in a town that usually reads 1.
 fn words(contest: Contest, changes: [Str]) -> (Text, Text) {
-  town = ashby(measure_of(contest), "1", "2019-10-09", changes)
+  town = one_measure_from_2000(measure_of(contest), "1", "2019-10-09", changes)
   found = findings.assess(town, contest, day("2019-10-09")) else panic("there's a finding")
   (headline(found), sentence(found))
 }
@@ -76,7 +78,7 @@ test "streaks, means and seasons have their own words" {
 }
 
 test "a run's figure is one day, or has commas, like any other count" {
-  town = ashby(:rain, "0", "2019-10-09", ["2000-01-02 1"])
+  town = one_measure_from_2000(:rain, "0", "2019-10-09", ["2000-01-02 1"])
   found = findings.assess(town, :streak(:dry), day("2019-10-09")) else panic("it's a record")
   first_day = day("2000-01-01")
   expect amount(found, Occasion { first: first_day, last: first_day, score: 1 }) == "1 day"
@@ -84,14 +86,12 @@ test "a run's figure is one day, or has commas, like any other count" {
 }
 
 test "a town in US units has its figures in °F and inches" {
-  var town = history.Town("Reno", :us)
-  today = day("2019-04-09")
-  for each_day in day("2000-01-01")..=today {
-    town.highs.put(each_day, if each_day == today { 90_500 } else { 89_000 })
-    town.rain.put(each_day, if each_day == today { 1250 } else { 0 })
-  }
-
-  sentences = findings.find_all(Frozen.of(town), today).map(found => sentence(found))
+  file = daily_file(["date", "high 89", "rain 0"], "2000-01-01..2019-04-09", [
+    "high 2019-04-09 90.5",
+    "rain 2019-04-09 1.25",
+  ])
+  reno = read_town(file, "Reno", :us)
+  sentences = findings.find_all(reno, day("2019-04-09")).map(found => sentence(found))
   extent = "on record, in readings that go back to January 2000."
   expect sentences.has("On 9 April 2019, Reno had a high of 90.5°F, its earliest 90°F day {extent}")
   expect sentences.has("On 9 April 2019, Reno had 1.25 in of rain, its wettest day {extent}")
@@ -105,7 +105,7 @@ test "a day's high and low are shown as their mean, to the nearest hundredth" {
 
 // Returns the headline and the sentence for a town that's usually at 10°C and 2°C, with 1 mm.
 fn period_words(contest: Contest, today: Str, changes: [Str]) -> (Text, Text)? {
-  found = try findings.assess(fixtures.steady(today, changes), contest, day(today))
+  found = try findings.assess(steady_from_2015(today, changes), contest, day(today))
   (headline(found), sentence(found))
 }
 
