@@ -1,4 +1,4 @@
-import ./fixtures { day, measure_of, one_measure_from_2000, steady_from_2015 }
+import ./fixtures { day, in_words, measure_of, one_measure_from_2000, steady_from_2015 }
 
 const warmest_day: Contest = :extreme(:warm_day, 1, :all_year)
 const warmest_three_days: Contest = :extreme(:warm_day, 3, :all_year)
@@ -9,15 +9,10 @@ fn outcome(contest: Contest, changes: [Str], today: Str = "2010-01-09") -> Text 
   summary(assess(town, contest, day(today)))
 }
 
-// Returns the standing, with the rival's last day and the count of missing days.
+// Returns the standing, with the count of missing days.
 fn summary(finding: Finding?) -> Text {
   found = finding else return "nothing"
-  verdict = match found.standing {
-    :record => "record"
-    :tied(rival) => "tied {history.date_of(rival.last)}"
-    :since(rival) => "since {history.date_of(rival.last)}"
-  }
-
+  verdict = in_words(found.standing)
   if found.missing.is_empty() { verdict } else { "{verdict}, {found.missing.size} missing" }
 }
 
@@ -58,7 +53,7 @@ test "later days change nothing" {
 
 test "three days with a gap are a rival if enough rain fell on the other two" {
   changes = ["2005-03-01 30", "2005-03-02", "2005-03-03 30", "2010-01-08..2010-01-09 25"]
-  expect outcome(wettest_three_days, changes) == "since 2005-03-03, 1 missing"
+  expect outcome(wettest_three_days, changes) == "since 2005-03-01..2005-03-03, 1 missing"
   expect outcome(warmest_three_days, changes) == "record, 1 missing"
 }
 
@@ -87,7 +82,8 @@ test "a nearly whole month that did as well withholds just the claims that reach
   expect warm_april([lacks_a_day]) == "record, 1 missing"
   expect warm_april([nearly, lacks_a_day]) == "nothing"
   expect warm_april([nearly, lacks_a_day, "high 2016-04-01..2016-04-30 13"]) == "nothing"
-  expect warm_april([nearly, lacks_a_day, "high 2020-04-01..2020-04-30 13"]) == "since 2020-04-30"
+  expect warm_april([nearly, lacks_a_day, "high 2020-04-01..2020-04-30 13"])
+    == "since 2020-04-01..2020-04-30"
 
   // A tied record speaks of the years before the tie too.
   expect warm_april([nearly, lacks_a_day, "high 2020-04-01..2020-04-30 12"]) == "nothing"

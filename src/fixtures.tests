@@ -1,7 +1,9 @@
-// Builds station histories for the tests. Each is written by `daily_file`, and read as a user's is.
+// Builds station histories for the tests, and puts a standing into words. Each history is written
+// by `daily_file`, and read as a user's is.
 import time
 import ./contests { Contest }
 import ./history { Day, Measure, Town, Units, date_of }
+import ./standing { Standing }
 import ./station_files { Archive }
 
 pub fn day(date: Str) -> Day {
@@ -82,4 +84,12 @@ pub fn steady_file_from_2015(last: Str, changes: [Str]) -> Text {
 // Returns Ashby, as it's read from that file.
 pub fn steady_from_2015(last: Str, changes: [Str]) -> Frozen<Town> {
   read_town(steady_file_from_2015(last, changes))
+}
+
+// Returns "record", or else "tied" or "since" and then the rival's date, or its FIRST..LAST.
+pub fn in_words(standing: Standing) -> Text {
+  rival = standing.rival() else return "record"
+  (first, last) = (date_of(rival.first), date_of(rival.last))
+  dates = if first == last { "{last}" } else { "{first}..{last}" }
+  if standing is :tied(_) { "tied {dates}" } else { "since {dates}" }
 }

@@ -1,16 +1,11 @@
-import ./fixtures { day, one_measure_from_2000, steady_from_2015 }
+import ./fixtures { day, in_words, one_measure_from_2000, steady_from_2015 }
 import ./history { Measure }
 import ./wording
 
 // Names the listed findings for single days and seasons, in a town that's usually at 10°C.
 fn listed(measure: Measure, today: Str, changes: [Str]) -> List<Text> {
   rank([one_measure_from_2000(measure, "10", today, changes)], day(today)).filter_map(found => {
-    verdict = match found.standing {
-      :record => "record"
-      :tied(_) => "tied"
-      :since(_) => "since"
-    }
-
+    verdict = in_words(found.standing)
     match found.contest {
       :extreme(:warm_day | :cold_night, 1, scope) => "{scope.name} {verdict}"
       :season(race) => "{race.edge.name} {verdict}"
@@ -26,15 +21,17 @@ test "an all-time record drops the records for the month and the date" {
 }
 
 test "a narrower claim stays only if it reaches further back" {
-  expect warmth(["2005-01-09 21"]) == ["all_year since"]
-  expect warmth(["2005-01-09 21", "2005-07-01 21"]) == ["all_year since", "month since"]
-  expect warmth(["2005-01-31 21", "2005-07-01 21"]) == ["all_year since", "date record"]
+  expect warmth(["2005-01-09 21"]) == ["all_year since 2005-01-09"]
+  expect warmth(["2005-01-09 21", "2005-07-01 21"])
+    == ["all_year since 2005-07-01", "month since 2005-01-09"]
+  expect warmth(["2005-01-31 21", "2005-07-01 21"]) == ["all_year since 2005-07-01", "date record"]
 }
 
 test "a narrower record stays beside a wider claim that isn't one" {
-  expect warmth(["2005-07-01 20"]) == ["all_year tied", "month record"]
-  expect warmth(["2005-01-09 20"]) == ["all_year tied"]
-  expect warmth(["2001-07-01 21", "2005-01-09 20"]) == ["all_year since", "month tied"]
+  expect warmth(["2005-07-01 20"]) == ["all_year tied 2005-07-01", "month record"]
+  expect warmth(["2005-01-09 20"]) == ["all_year tied 2005-01-09"]
+  expect warmth(["2001-07-01 21", "2005-01-09 20"])
+    == ["all_year since 2005-01-09", "month tied 2005-01-09"]
 }
 
 test "a month's record drops a claim that reaches back only into that month" {
@@ -43,19 +40,21 @@ test "a month's record drops a claim that reaches back only into that month" {
 
 test "the earliest frost drops the coldest night for its date" {
   expect listed(:low, "2019-10-09", ["2018-10-20 -5", "2019-10-09 0"])
-    == ["earliest record", "all_year since"]
+    == ["earliest record", "all_year since 2018-10-20"]
 }
 
 test "the earliest frost says nothing of the nights after its rival" {
   frosts = ["2001-10-09 -3", "2018-10-20 -5", "2019-10-09 -1"]
-  expect listed(:low, "2019-10-09", frosts) == ["earliest tied", "all_year since"]
+  expect listed(:low, "2019-10-09", frosts)
+    == ["earliest tied 2001-10-09", "all_year since 2018-10-20"]
   expect listed(:low, "2019-10-09", frosts + ["2002-10-01 0"])
-    == ["earliest since", "all_year since", "date since"]
+    == ["earliest since 2002-10-01", "all_year since 2018-10-20", "date since 2001-10-09"]
 }
 
 test "the latest frost says that the rest of its rival's season had none" {
   frosts = ["2010-05-20 -3", "2015-02-01 -5", "2019-05-01 -1"]
-  expect listed(:low, "2019-05-01", frosts) == ["latest since", "all_year since", "date record"]
+  expect listed(:low, "2019-05-01", frosts)
+    == ["latest since 2010-05-20", "all_year since 2015-02-01", "date record"]
 }
 
 // Returns the headlines about the month, in a town that usually has 1 mm of rain.

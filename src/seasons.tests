@@ -1,5 +1,5 @@
 import ./findings { find_all }
-import ./fixtures { daily_file, day, one_measure_from_2000, read_town }
+import ./fixtures { daily_file, day, in_words, one_measure_from_2000, read_town }
 import ./history { Measure }
 
 // Describes the seasonal findings for a town whose readings are usually 10°C.
@@ -7,12 +7,7 @@ fn outcome(today: Str, changes: [Str], measure: Measure = :low) -> Text {
   find_all(one_measure_from_2000(measure, "10", today, changes), day(today))
     .filter_map(found => {
       :season(race) = found.contest else return none
-      verdict = match found.standing {
-        :record => "record"
-        :tied(rival) => "tied {date_of(rival.last)}"
-        :since(rival) => "since {date_of(rival.last)}"
-      }
-
+      verdict = in_words(found.standing)
       "{race.edge.name} {race.condition.name}, {verdict}, {found.missing.size} missing"
     })
     .join("; ")

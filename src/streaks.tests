@@ -1,18 +1,12 @@
 import ./findings { assess }
-import ./fixtures { day, one_measure_from_2000 }
+import ./fixtures { day, in_words, one_measure_from_2000 }
 import ./history { date_of }
 
 // Describes the dry spell that ends on 9 January 2010, in a town where it usually rains.
 fn dry_spell(changes: [Str]) -> Text {
   town = one_measure_from_2000(:rain, "1", "2010-01-09", changes)
   found = assess(town, :streak(:dry), day("2010-01-09")) else return "nothing"
-  verdict = match found.standing {
-    :record => "record"
-    :tied(rival) => "tied {date_of(rival.first)}..{date_of(rival.last)}"
-    :since(rival) => "since {date_of(rival.first)}..{date_of(rival.last)}"
-  }
-
-  "from {date_of(found.today.first)}, {verdict}, {found.missing.size} missing"
+  "from {date_of(found.today.first)}, {in_words(found.standing)}, {found.missing.size} missing"
 }
 
 test "a streak's rival is the whole of the last run that was as long" {
