@@ -63,6 +63,10 @@ pub fn read_town(file: Str, name: Str = "Ashby", units: Units = :metric) -> Froz
   Frozen.of(read_towns([file], name, units)[0])
 }
 
+pub fn renamed(town: Frozen<Town>, name: Str) -> Frozen<Town> {
+  Frozen.of(Town { ..town.value, name })
+}
+
 // Returns Ashby, with just one measure, from 1 January 2000 to `last`. A change has no heading.
 pub fn one_measure_from_2000(
   measure: Measure,

@@ -1,52 +1,9 @@
-// A Session runs the view with no terminal.
 import unicode
-import ./fixtures { day, one_measure_from_2000, steady_from_2015 }
+import ./fixtures { day, one_measure_from_2000, renamed, steady_from_2015 }
 import ./history { Town }
-
-const down = "\x1b[B"
-
-fn renamed(town: Frozen<Town>, name: Str) -> Frozen<Town> { Frozen.of(Town { ..town.value, name }) }
-
-// On 9 October 2019, Ashby is wet, Åby is frosty, Orsk is warm and Tarn hasn't reported.
-fn region() -> App {
-  last = "2019-10-09"
-  storms = ["2010-10-03 50", "2012-01-01..2012-01-12", "2015-05-01 35", "{last} 40"]
-  towns = [
-    one_measure_from_2000(:rain, "0", last, storms),
-    renamed(
-      one_measure_from_2000(:high, "10", last, ["2019-08-01 25", "2018-10-09 21", "{last} 20"]),
-      "Orsk",
-    ),
-    renamed(one_measure_from_2000(:low, "5", last, [last]), "Tarn"),
-    renamed(one_measure_from_2000(:low, "5", last, ["2018-10-30 -9", "{last} -1"]), "Åby"),
-  ]
-  App(towns, day(last))
-}
-
-fn render(edit session: ui.Session, edit app: App) -> Text {
-  today = day("2019-10-09")
-  session.render((edit provider) => with ui.View = edit provider { show(edit app, today) }).text()
-}
-
-// Types each group of keys in turn, and returns the text on the screen.
-fn type_keys(edit app: App, groups: [Str]) -> Text {
-  var session = ui.Session.new((80, 24))
-  for keys in groups {
-    session.send_keys(keys)
-    _ = render(edit session, edit app)
-  }
-
-  render(edit session, edit app)
-}
-
-fn screen_after(groups: [Str]) -> Text {
-  var app = region()
-  type_keys(edit app, groups)
-}
-
-// Whether the screen has this row, whatever the spacing.
-fn has_row(screen: Text, row: Str) -> Bool {
-  screen.lines().any(line => line.words().list().join(" ").contains(row))
+import ./screens {
+  down, has_row, letters_of, listed_after, printed, printed_for, region, render, rows_of,
+  screen_after, steady_app, type_keys,
 }
 
 test "the list is ranked, marks gaps, and names the towns that haven't reported" {
@@ -234,16 +191,13 @@ fn storm_in(name: Str) -> App {
   )
 }
 
-// Leaves just the letters, wherever the rows were broken.
-fn squeezed(text: Str) -> Text { text.replace("│", "").words().list().join("") }
-
 // Returns whether the sentence is on the screen, and fails if only part of it is.
 fn shows_sentence(screen: Text, app: App) -> Bool {
   finding = app.selection() else panic("there's a claim")
-  letters = squeezed(screen)
-  if letters.contains(squeezed(wording.sentence(finding.value))) { return true }
+  letters = letters_of(screen)
+  if letters.contains(letters_of(wording.sentence(finding.value))) { return true }
   for part in ["On air", "On 1", "had 40", ", its", "go back", "although", "compared"] {
-    expect not letters.contains(squeezed(part))
+    expect not letters.contains(letters_of(part))
   }
 
   false
@@ -273,7 +227,9 @@ test "the sentence is whole if its frame fits under the title, and is otherwise 
       fits = 1 + 2 + rows_needed(sentence, columns - 4) <= rows
       expect shows_sentence(screen, app) == fits
       expect screen.starts_with(" Warmest Sin")
-      if rows >= 3 { expect squeezed(screen).contains("Enlargethewindow") != fits }
+      if rows >= 3 {
+        expect letters_of(screen).contains("Enlargethewindow") != fits
+      }
     }
   }
 }
@@ -308,35 +264,17 @@ test "the arrows and p work when the sentence has left no room for the list" {
   expect app.chosen_sentence == wording.sentence(app.listed()[1].value)
 }
 
-// Ashby usually has a high of 10, a low of 2 and 1 mm of rain, from 2015 to `last`.
-fn steady_app(last: Str, changes: [Str]) -> App {
-  App([steady_from_2015(last, changes)], day(last))
-}
-
-// Types the keys, and returns the list's rows as they're drawn, without "1 in".
-fn rows_after(edit app: App, keys: Str) -> List<Text> {
-  type_keys(edit app, [keys]).lines().filter_map(line => {
-    row = line.words().list().join(" ")
-    Text(try row.strip_prefix("1 in "))
-  })
-}
-
-fn printed(take app: App) -> Text? {
-  _ = type_keys(edit app, ["p"])
-  app.chosen_sentence
-}
-
 fn wet_april() -> App { steady_app("2026-04-30", ["rain 2026-04-01..2026-04-30 5"]) }
 
 test "m lists just the months and years, including one that a hidden claim implies" {
   var app = wet_april()
-  usual = rows_after(edit app, "")
+  usual = listed_after(edit app, "")
   expect usual.any(row => row.ends_with("Wettest 30 days on record"))
   expect usual.any(row => row.ends_with("Wettest start to the year on record"))
   expect not usual.any(row => row.contains("Wettest April on record"))
-  expect rows_after(edit app, "m")
+  expect listed_after(edit app, "m")
     == ["331 Ashby Wettest April on record", "12 Ashby Wettest start to the year on record"]
-  expect rows_after(edit app, "m") == usual
+  expect listed_after(edit app, "m") == usual
 }
 
 test "the screen shows when m is on, and the key help has it at 80 columns" {
@@ -350,17 +288,17 @@ test "the screen shows when m is on, and the key help has it at 80 columns" {
 test "m combines with the town and the topic, and stays on until it's pressed again" {
   warm = steady_from_2015("2026-04-30", ["high 2026-04-01..2026-04-30 12"])
   var app = App(wet_april().towns + [renamed(warm, "Mold")], day("2026-04-30"))
-  all = rows_after(edit app, "m")
+  all = listed_after(edit app, "m")
   expect all.size == 4
-  expect rows_after(edit app, "h") == all.filter(row => row.contains("Warmest"))
-  expect rows_after(edit app, "tmold\rr").is_empty()
-  expect rows_after(edit app, "a") == all.filter(row => row.contains("Mold"))
-  expect rows_after(edit app, "t\r[")[0] == "12 Ashby Wettest start to April on record"
-  expect rows_after(edit app, "]") == all
+  expect listed_after(edit app, "h") == all.filter(row => row.contains("Warmest"))
+  expect listed_after(edit app, "tmold\rr").is_empty()
+  expect listed_after(edit app, "a") == all.filter(row => row.contains("Mold"))
+  expect listed_after(edit app, "t\r[")[0] == "12 Ashby Wettest start to April on record"
+  expect listed_after(edit app, "]") == all
 
   // It does nothing while a claim is open.
   _ = type_keys(edit app, ["\r", "m", "\x1b"])
-  expect rows_after(edit app, "") == all
+  expect listed_after(edit app, "") == all
 }
 
 test "m selects the first row, so p prints what's on the screen" {
@@ -371,22 +309,22 @@ test "m selects the first row, so p prints what's on the screen" {
 
 test "a start to the month is listed from its 7th day, if every day has a reading" {
   var app = steady_app("2027-01-09", ["rain 2027-01-02 21"])
-  listed = rows_after(edit app, "m")
+  listed = listed_after(edit app, "m")
   expect listed == ["13 Ashby Wettest start to January on record"]
   expect printed(app)
     == "From 1 to 9 January 2027, Ashby had 29 mm of rain, its wettest start to January on record, "
       + "in readings that go back to January 2015."
-  expect rows_after(edit app, "[[") == listed
-  expect rows_after(edit app, "[").is_empty()
+  expect listed_after(edit app, "[[") == listed
+  expect listed_after(edit app, "[").is_empty()
 
   app = steady_app("2027-01-09", ["rain 2027-01-02 21", "rain 2027-01-04"])
-  expect rows_after(edit app, "m").is_empty()
+  expect listed_after(edit app, "m").is_empty()
 }
 
 test "a month's and a year's temperature is the mean of its highs and lows" {
   changes: List<Str> = ["low 2026-03-01..2026-03-31 4", "high 2020-03-01..2020-03-31 12"]
   var app = steady_app("2026-03-31", changes)
-  expect rows_after(edit app, "m{down}") == [
+  expect listed_after(edit app, "m{down}") == [
     "171 Ashby Ties the warmest March on record",
     "12 Ashby Warmest start to the year on record",
   ]
@@ -395,7 +333,7 @@ test "a month's and a year's temperature is the mean of its highs and lows" {
       + "to the year on record, in readings that go back to January 2015."
 
   app = steady_app("2026-03-31", changes + ["high 2017-03-01..2017-03-31 14"])
-  expect rows_after(edit app, "m") == ["156 Ashby Warmest March in six years"]
+  expect listed_after(edit app, "m") == ["156 Ashby Warmest March in six years"]
   expect printed(app)
     == "From 1 to 31 March 2026, Ashby had temperatures averaging 7°C, its warmest March in six "
       + "years, since the 7°C of 1 to 31 March 2020, and its joint second warmest March on record, "
@@ -405,10 +343,10 @@ test "a month's and a year's temperature is the mean of its highs and lows" {
 test "a drier April that lacks three days withholds the claim, and one that lacks four doesn't" {
   changes: List<Str> = ["rain 2026-04-01..2026-04-30 0.5", "rain 2019-04-01..2019-04-30 0"]
   var app = steady_app("2026-04-30", changes + ["rain 2019-04-10..2019-04-12"])
-  expect rows_after(edit app, "m").is_empty()
+  expect listed_after(edit app, "m").is_empty()
 
   app = steady_app("2026-04-30", changes + ["rain 2019-04-10..2019-04-13"])
-  expect rows_after(edit app, "m") == ["301 Ashby Driest April on record 4 days"]
+  expect listed_after(edit app, "m") == ["301 Ashby Driest April on record 4 days"]
   expect printed(app)
     == "From 1 to 30 April 2026, Ashby had 15 mm of rain, its driest April on record, in readings "
       + "that go back to January 2015, although readings are missing for four of the days compared."
@@ -419,19 +357,19 @@ const warm_years: [Str; 2] = ["high 2026-01-01..2026-12-31 12", "high 2022-01-01
 test "a warmer year that lacks one day doesn't let this one pass for a record" {
   var app = steady_app("2026-12-31", warm_years)
   december = "94 Ashby Warmest December in four years"
-  expect rows_after(edit app, "mh") == ["1,097 Ashby Warmest year in four years", december]
+  expect listed_after(edit app, "mh") == ["1,097 Ashby Warmest year in four years", december]
   expect printed(app)
     == "From 1 January to 31 December 2026, Ashby had temperatures averaging 7°C, its warmest year "
       + "in four years, since the 8°C of 1 January to 31 December 2022, and its second warmest "
       + "year on record, in readings that go back to January 2015."
 
   app = steady_app("2026-12-31", warm_years + ["low 2022-07-04"])
-  expect rows_after(edit app, "mh") == [december]
+  expect listed_after(edit app, "mh") == [december]
 }
 
 test "February is compared with the whole of a leap year's" {
   var app = steady_app("2026-02-28", ["rain 2026-02-10 2"])
-  expect rows_after(edit app, "m") == ["78 Ashby Ties the wettest February on record"]
+  expect listed_after(edit app, "m") == ["78 Ashby Ties the wettest February on record"]
   expect printed(app)
     == "From 1 to 28 February 2026, Ashby had 29 mm of rain, which ties its wettest February on "
       + "record, last reached from 1 to 29 February 2024, in readings that go back to January 2015."
@@ -444,7 +382,7 @@ test "a month with a gap is the wettest's rival if enough rain was observed" {
     "rain 2016-05-04",
     "rain 2021-05-20..2021-05-21",
   ])
-  expect rows_after(edit app, "m") == ["249 Ashby Wettest May in 10 years 3 days"]
+  expect listed_after(edit app, "m") == ["249 Ashby Wettest May in 10 years 3 days"]
   expect printed(app)
     == "From 1 to 31 May 2026, Ashby had 41 mm of rain, its wettest May in 10 years, since the 42 mm "
       + "or more of 1 to 31 May 2016, and its second wettest May on record, in readings that go "
@@ -461,7 +399,7 @@ test "every day of a rival year can be reached, with the mean of its high and lo
   var session = ui.Session.new((80, 24)), seen = ""
   for keys in ["mh\r", down.repeat(4), "\t"] + List.filled(30, "\x1b[6~") {
     session.send_keys(keys)
-    seen.add(render(edit session, edit app).words().list().join(" "))
+    seen.add(rows_of(render(edit session, edit app)).join("\n"))
   }
 
   expect seen.contains("Daily mean")
@@ -469,13 +407,6 @@ test "every day of a rival year can be reached, with the mean of its high and lo
     mean = if each_day == day("2022-07-04") { "8.25°C" } else { "8°C" }
     expect seen.contains(" {wording.short_range(each_day, each_day)} {mean}")
   }
-}
-
-// Goes down to the row that ends with `row`, and returns what p prints.
-fn printed_for(take app: App, row: Str) -> Text {
-  at = rows_after(edit app, "").find_where(drawn => drawn.ends_with(row)) else panic("it's listed")
-  _ = type_keys(edit app, [down.repeat(at)])
-  printed(app) else panic("a claim is selected")
 }
 
 fn third_wettest(changes: [Str]) -> App {
