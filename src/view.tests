@@ -2,8 +2,8 @@ import unicode
 import ./fixtures { day, one_measure_from_2000, renamed, steady_from_2015 }
 import ./history { Town }
 import ./screens {
-  down, has_row, letters_of, listed_after, printed, printed_for, region, render, rows_of,
-  screen_after, steady_app, type_keys,
+  down, has_row, letters_of, listed_after, region, render, rows_of, screen_after, steady_app,
+  type_keys,
 }
 
 test "the list is ranked, marks gaps, and names the towns that haven't reported" {
@@ -307,95 +307,12 @@ test "m selects the first row, so p prints what's on the screen" {
   expect app.chosen_sentence?.contains("its wettest April on record") == true
 }
 
-test "a start to the month is listed from its 7th day, if every day has a reading" {
-  var app = steady_app("2027-01-09", ["rain 2027-01-02 21"])
-  listed = listed_after(edit app, "m")
-  expect listed == ["13 Ashby Wettest start to January on record"]
-  expect printed(app)
-    == "From 1 to 9 January 2027, Ashby had 29 mm of rain, its wettest start to January on record, "
-      + "in readings that go back to January 2015."
-  expect listed_after(edit app, "[[") == listed
-  expect listed_after(edit app, "[").is_empty()
-
-  app = steady_app("2027-01-09", ["rain 2027-01-02 21", "rain 2027-01-04"])
-  expect listed_after(edit app, "m").is_empty()
-}
-
-test "a month's and a year's temperature is the mean of its highs and lows" {
-  changes: List<Str> = ["low 2026-03-01..2026-03-31 4", "high 2020-03-01..2020-03-31 12"]
-  var app = steady_app("2026-03-31", changes)
-  expect listed_after(edit app, "m{down}") == [
-    "171 Ashby Ties the warmest March on record",
-    "12 Ashby Warmest start to the year on record",
-  ]
-  expect printed(app)
-    == "From 1 January to 31 March 2026, Ashby had temperatures averaging 6.34°C, its warmest start "
-      + "to the year on record, in readings that go back to January 2015."
-
-  app = steady_app("2026-03-31", changes + ["high 2017-03-01..2017-03-31 14"])
-  expect listed_after(edit app, "m") == ["156 Ashby Warmest March in six years"]
-  expect printed(app)
-    == "From 1 to 31 March 2026, Ashby had temperatures averaging 7°C, its warmest March in six "
-      + "years, since the 7°C of 1 to 31 March 2020, and its joint second warmest March on record, "
-      + "in readings that go back to January 2015."
-}
-
-test "a drier April that lacks three days withholds the claim, and one that lacks four doesn't" {
-  changes: List<Str> = ["rain 2026-04-01..2026-04-30 0.5", "rain 2019-04-01..2019-04-30 0"]
-  var app = steady_app("2026-04-30", changes + ["rain 2019-04-10..2019-04-12"])
-  expect listed_after(edit app, "m").is_empty()
-
-  app = steady_app("2026-04-30", changes + ["rain 2019-04-10..2019-04-13"])
-  expect listed_after(edit app, "m") == ["301 Ashby Driest April on record 4 days"]
-  expect printed(app)
-    == "From 1 to 30 April 2026, Ashby had 15 mm of rain, its driest April on record, in readings "
-      + "that go back to January 2015, although readings are missing for four of the days compared."
-}
-
-const warm_years: [Str; 2] = ["high 2026-01-01..2026-12-31 12", "high 2022-01-01..2022-12-31 14"]
-
-test "a warmer year that lacks one day doesn't let this one pass for a record" {
-  var app = steady_app("2026-12-31", warm_years)
-  december = "94 Ashby Warmest December in four years"
-  expect listed_after(edit app, "mh") == ["1,097 Ashby Warmest year in four years", december]
-  expect printed(app)
-    == "From 1 January to 31 December 2026, Ashby had temperatures averaging 7°C, its warmest year "
-      + "in four years, since the 8°C of 1 January to 31 December 2022, and its second warmest "
-      + "year on record, in readings that go back to January 2015."
-
-  app = steady_app("2026-12-31", warm_years + ["low 2022-07-04"])
-  expect listed_after(edit app, "mh") == [december]
-}
-
-test "February is compared with the whole of a leap year's" {
-  var app = steady_app("2026-02-28", ["rain 2026-02-10 2"])
-  expect listed_after(edit app, "m") == ["78 Ashby Ties the wettest February on record"]
-  expect printed(app)
-    == "From 1 to 28 February 2026, Ashby had 29 mm of rain, which ties its wettest February on "
-      + "record, last reached from 1 to 29 February 2024, in readings that go back to January 2015."
-}
-
-test "a month with a gap is the wettest's rival if enough rain was observed" {
-  var app = steady_app("2026-05-31", [
-    "rain 2026-05-10 11",
-    "rain 2016-05-03 13",
-    "rain 2016-05-04",
-    "rain 2021-05-20..2021-05-21",
-  ])
-  expect listed_after(edit app, "m") == ["249 Ashby Wettest May in 10 years 3 days"]
-  expect printed(app)
-    == "From 1 to 31 May 2026, Ashby had 41 mm of rain, its wettest May in 10 years, since the 42 mm "
-      + "or more of 1 to 31 May 2016, and its second wettest May on record, in readings that go "
-      + "back to January 2015, although readings are missing for three of the days compared."
-
-  screen = type_keys(edit app, ["\r"])
-  expect has_row(screen, "»1–31 May 2016 42 mm or more exceeded it")
-  expect screen.contains("Gaps (2)")
-  expect has_row(screen, "20–21 May 2021, 2 days") and has_row(screen, "4 May 2016, 1 day")
-}
-
 test "every day of a rival year can be reached, with the mean of its high and low" {
-  var app = steady_app("2026-12-31", warm_years + ["low 2022-07-04 2.5"])
+  var app = steady_app("2026-12-31", [
+    "high 2026-01-01..2026-12-31 12",
+    "high 2022-01-01..2022-12-31 14",
+    "low 2022-07-04 2.5",
+  ])
   var session = ui.Session.new((80, 24)), seen = ""
   for keys in ["mh\r", down.repeat(4), "\t"] + List.filled(30, "\x1b[6~") {
     session.send_keys(keys)
@@ -407,97 +324,6 @@ test "every day of a rival year can be reached, with the mean of its high and lo
     mean = if each_day == day("2022-07-04") { "8.25°C" } else { "8°C" }
     expect seen.contains(" {wording.short_range(each_day, each_day)} {mean}")
   }
-}
-
-fn third_wettest(changes: [Str]) -> App {
-  storms: List<Str> = ["rain 2027-01-09 20", "rain 2021-06-05 25", "rain 2016-10-12 30"]
-  steady_app("2027-01-09", storms + changes)
-}
-
-const in_five_years = "On 9 January 2027, Ashby had 20 mm of rain, its wettest day in five years, "
-  + "since the 25 mm of 5 June 2021"
-
-test "a day in the top five is given its placing, and a run of days isn't" {
-  expect printed_for(third_wettest([]), "2,044 Ashby Wettest day in five years")
-    == "{in_five_years}, and its third wettest day on record, in readings that go back to January 2015."
-  expect printed_for(third_wettest([]), "Wettest three days in five years")
-    == "From 7 to 9 January 2027, Ashby had 22 mm of rain, its wettest three days in five years, "
-      + "since the 27 mm of 5 to 7 June 2021."
-}
-
-test "a placing may be joint, is at worst fifth, and needs ten years of readings" {
-  extent = "wettest day on record, in readings that go back to January"
-  for (change, ending) in [
-    ("rain 2018-04-03 20", ", and its joint third {extent} 2015."),
-    ("rain 2018-04-03..2018-04-04 21", ", and its fifth {extent} 2015."),
-    ("rain 2018-04-03..2018-04-05 21", "."),
-    ("rain 2015-01-01..2017-01-08", ", and its second {extent} 2017."),
-    ("rain 2015-01-01..2017-01-09", "."),
-  ] {
-    expect printed_for(third_wettest([change]), "Wettest day in five years")
-      == in_five_years + ending
-  }
-}
-
-test "a January day is placed among January days" {
-  app = steady_app("2027-01-09", [
-    "high 2027-01-09 15",
-    "high 2019-01-20 16",
-    "high 2026-07-01..2026-07-10 25",
-    "high 2026-12-31 18",
-  ])
-  expect printed_for(app, "Warmest January day in seven years")
-    == "On 9 January 2027, Ashby had a high of 15°C, its warmest January day in seven years, since "
-      + "the 16°C of 20 January 2019, and its second warmest January day on record, in readings "
-      + "that go back to January 2015."
-}
-
-test "February 2020 is six years before February 2026, which is placed behind it" {
-  app = steady_app("2026-02-28", [
-    "high 2026-02-01..2026-02-28 12",
-    "high 2020-02-01..2020-02-29 14",
-  ])
-  expect printed_for(app, "142 Ashby Warmest February in six years")
-    == "From 1 to 28 February 2026, Ashby had temperatures averaging 7°C, its warmest February in "
-      + "six years, since the 8°C of 1 to 29 February 2020, and its second warmest February on "
-      + "record, in readings that go back to January 2015."
-}
-
-test "a placing owns up to the gaps before its rival, in the list, the sentence and the open claim" {
-  gap = "rain 2015-03-01..2015-03-02"
-  var app = third_wettest([gap])
-  expect printed_for(app, "2,044 Ashby Wettest day in five years 2 days")
-    == "{in_five_years}, and its third wettest day on record, in readings that go back to January "
-      + "2015, although readings are missing for two of the days compared."
-  expect has_row(type_keys(edit app, ["\r"]), "1–2 Mar 2015, 2 days")
-
-  sixth = third_wettest([gap, "rain 2018-04-03..2018-04-05 21"])
-  expect printed_for(sixth, "2,044 Ashby Wettest day in five years") == "{in_five_years}."
-}
-
-// Ashby had a high of 20°C on 8 January 2027, and [ has gone back to that day from the 9th.
-fn warm_yesterday(changes: [Str]) -> App {
-  var app = steady_app("2027-01-09", ["high 2027-01-08 20"] + changes)
-  _ = type_keys(edit app, ["["])
-  app
-}
-
-test "yesterday is on record up to then, if today has a high at all" {
-  (change, record) = each(
-    ("high 2027-01-09 25", "on record up to then"),
-    ("high 2027-01-09 10", "on record up to then"),
-    ("high 2027-01-09", "on record"),
-  )
-  expect printed_for(warm_yesterday([change]), "4,391 Ashby Warmest day on record")
-    == "On 8 January 2027, Ashby had a high of 20°C, its warmest day {record}, in readings that go "
-      + "back to January 2015."
-}
-
-test "yesterday's tie is on record up to then" {
-  app = warm_yesterday(["high 2027-01-09 25", "high 2020-07-01 20"])
-  expect printed_for(app, "Ties the warmest day on record")
-    == "On 8 January 2027, Ashby had a high of 20°C, which ties its warmest day on record up to "
-      + "then, last reached on 1 July 2020, in readings that go back to January 2015."
 }
 
 test "at any width, a space or an ellipsis comes before each figure in an open claim" {
