@@ -2,6 +2,7 @@
 import extra/tui
 import server/scenarios { CommandResult, HostProcess, becomes_true, run_command, start_command }
 import ./fixtures { daily_file, steady_file_from_2015 }
+import ./screens
 
 fn with_files(scene: fn()) {
   // Eleven dry days are followed by a long gap, a storm and a reading from the future.
@@ -71,6 +72,17 @@ test "it says why it can't start" with scenarios {
   })
 }
 
+test "a date that doesn't exist, or unknown units, is refused by the option's name" with scenarios {
+  with_files(() => {
+    (option, fault) = each(
+      ("--date 2027-02-29", "--date must be a date, such as 2026-01-02"),
+      ("--units imperial", "--units has to be one of metric, us"),
+    )
+    expect run_command("data/Ashby.csv {option}")
+      == CommandResult { exit_code: 2, stderr: "warmest: {fault} (see --help)\n" }
+  })
+}
+
 test "a town whose file has no readings at all is named as missing" with scenarios {
   with_files(() => {
     _ = start_showing("data/Ashby.csv blank.csv", "Readings missing on this day: blank")
@@ -125,7 +137,7 @@ fn expect_refusal(arguments: Str, message: Str) {
   expect run_command(arguments) == CommandResult { exit_code: 1, stderr: "warmest: {message}\n" }
 }
 
-fn print_first_claim(process: HostProcess) -> Text {
+fn print_selected_claim(process: HostProcess) -> Text {
   process.type_text("p")
   expect process.wait_for_exit(5s) == 0
   process.stdout()
@@ -141,7 +153,7 @@ test "a low above the high is refused, and one that equals it isn't" with scenar
     )
 
     scenarios.write_file("Ashby.csv", quiet + "2027-01-09,10,10\n")
-    expect print_first_claim(start_showing("Ashby.csv --date 2027-01-09", "On air"))
+    expect print_selected_claim(start_showing("Ashby.csv --date 2027-01-09", "On air"))
       == "On 9 January 2027, Ashby had a low of 10°C, its warmest night on record, "
         + "in readings that go back to December 2026.\n"
   })
@@ -183,7 +195,7 @@ test "a file with no station ids joins a station's town by name" with scenarios 
     scenarios.write_file("morning.csv", "date,town,high\n2027-01-09,Ashby,14\n")
     process = start_showing("ids.csv morning.csv --date 2027-01-09", "On air")
     expect screen(process).contains("Not in the files: Ashby (low, rain)")
-    expect print_first_claim(process)
+    expect print_selected_claim(process)
       == "On 9 January 2027, Ashby had a high of 14°C, its warmest day on record, "
         + "in readings that go back to December 2026.\n"
   })
@@ -241,7 +253,7 @@ test "--date prints a day that a later one has beaten as on record up to then" w
   with_files(() => {
     highs: List<Str> = ["high 2027-01-08 20", "high 2027-01-09 25"]
     scenarios.write_file("Ashby.csv", steady_file_from_2015("2027-01-09", highs))
-    expect print_first_claim(start_showing("Ashby.csv --date 2027-01-08", "On air"))
+    expect print_selected_claim(start_showing("Ashby.csv --date 2027-01-08", "On air"))
       == "On 8 January 2027, Ashby had a high of 20°C, its warmest day on record up to then, "
         + "in readings that go back to January 2015.\n"
   })
@@ -256,7 +268,7 @@ test "two flag columns are ignored, and two rain columns are refused" with scena
     )
     scenarios.write_file("Ashby.csv", flagged)
     process = start_showing("Ashby.csv --date 2027-01-09", "Warmest day on record")
-    expect print_first_claim(process)
+    expect print_selected_claim(process)
       == "On 9 January 2027, Ashby had a high of 20°C, its warmest day on record, "
         + "in readings that go back to January 2026.\n"
 
@@ -281,7 +293,7 @@ fn write_note(note: Str, dates: Str) {
 test "ditto marks are refused, and a quoted note on one line isn't" with scenarios {
   with_files(() => {
     write_note(`"hail, 2"" deep"`, "2020-06-30")
-    expect print_first_claim(start_showing("Ashby.csv --date 2027-01-09", "On air"))
+    expect print_selected_claim(start_showing("Ashby.csv --date 2027-01-09", "On air"))
       == "On 9 January 2027, Ashby {second_warmest}"
 
     write_note(`"`, "2020-06-30..2020-07-01")
@@ -302,7 +314,48 @@ test "AYDIN's archive and Aydın's recent file are one town" with scenarios {
       scenarios.write_file(file, daily_file(["date", "high 10", "town {town}"], dates, [change]))
     }
 
-    expect print_first_claim(start_showing("archive.csv recent.csv --date 2027-01-09", "On air"))
+    expect print_selected_claim(start_showing("archive.csv recent.csv --date 2027-01-09", "On air"))
       == "On 9 January 2027, {archived} {second_warmest}"
+  })
+}
+
+test "a NOAA file opens with --units us, and is refused without it" with scenarios {
+  with_files(() => {
+    noaa = daily_file(
+      ["STATION US1", `NAME "RENO, NV US"`, "DATE", "TMAX 50", "PRCP 0"],
+      "2015-01-01..2027-01-09",
+      ["TMAX 2027-01-09 71", "PRCP 2020-07-01 2", "PRCP 2027-01-09 1.25"],
+    )
+    scenarios.write_file("noaa.csv", noaa)
+    process = start_showing("noaa.csv --units us", "On air")
+    at = screens.rows_of(screen(process))
+        .filter(row => row.starts_with("1 in "))
+        .find("1 in 2,383 RENO, NV US Wettest day in six years")
+      else panic("it isn't listed")
+    process.type_text(screens.down.repeat(at))
+    expect print_selected_claim(process)
+      == "On 9 January 2027, RENO, NV US had 1.25 in of rain, its wettest day in six years, since "
+        + "the 2 in of 1 July 2020, and its second wettest day on record, in readings that go back "
+        + "to January 2015.\n"
+
+    expect_refusal(
+      "noaa.csv",
+      "noaa.csv, line 4393: the high 71 isn't between -95 and 65 °C. "
+        + "Leave a missing reading blank, and check --units",
+    )
+  })
+}
+
+test "a file may have a byte-order mark, but has to be UTF-8" with scenarios {
+  with_files(() => {
+    towns = daily_file(["date", "town Mâcon", "high 10"], "2026-01-01..2027-01-09", [warm_today])
+    scenarios.write_file("towns.csv", "\u{feff}{towns}")
+    expect print_selected_claim(start_showing("towns.csv", "On air"))
+      == "On 9 January 2027, Mâcon had a high of 20°C, its warmest day on record, "
+        + "in readings that go back to January 2026.\n"
+
+    // In Windows-1252, each of these characters is one byte, which is its code point.
+    scenarios.write_file("towns.csv", towns.chars.map(char => u8(Int(char))))
+    expect_refusal("towns.csv", "towns.csv: it isn't UTF-8 text")
   })
 }

@@ -75,10 +75,15 @@ pub fn printed(take app: App) -> Text? {
   app.chosen_sentence
 }
 
-// Goes down to the row that ends with `row`, and returns what p prints.
-pub fn printed_for(take app: App, row: Str) -> Text {
+// Goes down from the top of the list to the row that ends with `row`.
+pub fn select_row(edit app: App, row: Str) {
   at = listed_after(edit app, "").find_where(drawn => drawn.ends_with(row))
     else panic("it's listed")
   _ = type_keys(edit app, [down.repeat(at)])
+}
+
+// Selects that row, and returns what p prints.
+pub fn printed_for(take app: App, row: Str) -> Text {
+  select_row(edit app, row)
   printed(app) else panic("a claim is selected")
 }

@@ -1,6 +1,8 @@
+import ./app { App }
 import ./findings { find_all }
 import ./fixtures { daily_file, day, in_words, one_measure_from_2000, read_town }
 import ./history { Measure }
+import ./screens { printed_for }
 
 // Describes the seasonal findings for a town whose readings are usually 10°C.
 fn outcome(today: Str, changes: [Str], measure: Measure = :low) -> Text {
@@ -24,6 +26,20 @@ test "the earliest frost is compared with each season's first" {
 
 test "a season's second frost isn't its earliest" {
   expect outcome("2009-10-04", ["2009-10-01 0", "2009-10-04 0"]) == ""
+}
+
+// README.md gives this as a limit.
+test "a late cold snap that runs into a new season is that season's earliest frost" {
+  thaws = List.filled_by(11, at => "low {2015 + at}-03-01..{2015 + at}-11-30 5")
+  file = daily_file(
+    ["date", "low -5"],
+    "2015-01-01..2026-07-01",
+    thaws + ["low 2026-03-01..2026-06-28 5", "low 2026-06-29..2026-07-01 -1"],
+  )
+  app = App([read_town(file)], day("2026-07-01"))
+  expect printed_for(app, "4,019 Ashby Earliest frost on record")
+    == "On 1 July 2026, Ashby had a low of -1°C, its earliest frost on record, in readings that go "
+      + "back to January 2015."
 }
 
 test "the latest frost is compared with each season's last" {

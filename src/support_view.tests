@@ -2,7 +2,9 @@
 import ./app { App }
 import ./fixtures { day, one_measure_from_2000 }
 import ./history
-import ./screens { down, has_row, render, rows_of, screen_after, steady_app }
+import ./screens {
+  down, has_row, printed, render, rows_of, screen_after, select_row, steady_app, type_keys,
+}
 
 test "Enter opens a claim into its rivals and gaps, and Escape goes back" {
   screen = screen_after(["r", "\r"])
@@ -16,6 +18,25 @@ test "Enter opens a claim into its rivals and gaps, and Escape goes back" {
 test "a rival shows the days around it" {
   screen = screen_after(["r", "\r", down.repeat(6)])
   expect has_row(screen, "30 Sep 2010 0 mm") and has_row(screen, "6 Oct 2010 0 mm")
+}
+
+// Returns the rows of the Gaps panel, without the panel beside it.
+fn gaps_shown(screen: Str) -> List<Text> {
+  rows = rows_of(screen)
+  title = rows.find_where(row => row.contains("Gaps (5)")) else panic("there's no such panel")
+  rows[title + 1..title + 4].map(row => Text(row.trim_prefix("│ ").cut(',').0))
+}
+
+test "three gaps are shown, and Tab and the arrows reach the rest" {
+  blanks = List.filled_by(5, at => "high {2016 + at}-03-01")
+  var app = steady_app("2027-01-09", blanks + ["high 2027-01-09 20"])
+  select_row(edit app, "Warmest day on record 5 days")
+  expect gaps_shown(type_keys(edit app, ["\r"])) == ["1 Mar 2020", "1 Mar 2019", "1 Mar 2018"]
+  expect gaps_shown(type_keys(edit app, ["", "\t", down, down]))
+    == ["1 Mar 2018", "1 Mar 2017", "1 Mar 2016"]
+  expect printed(app)
+    == "On 9 January 2027, Ashby had a high of 20°C, its warmest day on record, in readings that go "
+      + "back to January 2015, although readings are missing for five of the days compared."
 }
 
 test "every day of a rival year can be reached, with the mean of its high and low" {

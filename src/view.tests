@@ -61,6 +61,10 @@ test "[ and ] change the day" {
   expect screen_after(["[", "]"]) == screen_after([])
 }
 
+test "p and Enter do nothing on a day after the readings" {
+  expect screen_after(["]", each("p", "\r")]) == screen_after(["]"])
+}
+
 fn towns_listed_after(groups: [Str]) -> List<Text> {
   var app = region()
   _ = type_keys(edit app, groups)

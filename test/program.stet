@@ -30,6 +30,9 @@ pub fn Program.start(
 
 pub fn Program.text(self) -> Text { @screen.frame(0).text() }
 
+// Unlike the text, these show which row is selected.
+pub fn Program.styled_rows(self) -> List<List<tui.Run>> { @screen.frame(0).runs() }
+
 // Returns the screen's rows, with one space between words.
 pub fn Program.rows(self) -> List<Text> {
   @text().lines().map(line => line.words().list().join(" "))
