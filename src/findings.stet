@@ -127,71 +127,121 @@ pub fn find_all(town: Frozen<Town>, today: Day) -> List<Finding> {
   contests.all(town.value, today).filter_map(contest => assess(town, contest, today))
 }
 
+// Returns none if today doesn't take part in the contest, or if its claim is kept off the list.
 pub fn assess(town: Frozen<Town>, contest: Contest, today: Day) -> Finding? {
   claim if result is some(found) {
     identical(found.town, town) and found.contest == contest and found.today.last == today
   }
 
+  candidate = try Candidate.of(town, contest, today)
+  one_in = try candidate.rarity_if_listed()
+  placing = candidate.placing()
+
+  proof judgment_follows_readings(candidate)
+  Finding {
+    town,
+    contest,
+    today: candidate.lineup.today,
+    standing: candidate.standing,
+    placing,
+    rarity: one_in,
+    missing: candidate.missing(is_placed: placing is not none),
+  }
+}
+
+// Today's entry in a contest, which has been judged but may not be listed.
+type Candidate {
+  town: Frozen<Town>,
+  contest: Contest,
+  // The day that the contest's readings go back to.
+  first_day: Day,
+  lineup: Lineup,
+  standing: Standing,
+}
+  claim @first_day == @town.value.first_day(@contest.gauge())
+  claim @contest.lineup(@town.value, @today()) == @lineup
+  claim @standing == judge(@lineup.earlier, @lineup.score)
+
+fn Candidate.of(town: Frozen<Town>, contest: Contest, today: Day) -> Candidate? {
   lineup = try contest.lineup(town.value, today)
   standing = judge(lineup.earlier, lineup.score)
+  Candidate { town, contest, first_day: town.value.first_day(contest.gauge()), lineup, standing }
+}
 
-  prove every day in town.value.first_day(contest.gauge())..today {
-    if contest.is_reached(town.value, day, lineup.today) {
+// These are the rules that keep a claim off the list.
+fn Candidate.rarity_if_listed(self) -> Int? {
+  // The same storm was as wet yesterday, and doesn't tie its own record today.
+  if @standing.rival() is some(rival) and rival.overlaps(@lineup.today) { return none }
+  one_in = rarity(@lineup.earlier, @lineup.score, @standing)
+  if one_in < min_rarity { return none }
+  if @is_in_doubt(is_placed: false) { return none }
+  one_in
+}
+
+// These are the rules that only take away its placing.
+fn Candidate.placing(self) -> Placing? {
+  claim (result is not none) == is_due_a_placing(@town.value, @contest, @lineup.today)
+  claim if result is some(placing) {
+    @standing is :since(_)
+      and placing.place == 1 + @contest.times_exceeded(@town.value, @first_day, @lineup.today)
+      and placing.is_joint == @contest.was_equaled(@town.value, @first_day, @lineup.today)
+  }
+
+  proof if @contest.has_places() {
+    contests.places_follow_readings(@contest, @town.value, @lineup)
+  }
+
+  if not @contest.has_places() { return none }
+  if calendar.whole_years(@first_day, @today()) < min_years_to_place { return none }
+  placing = try place_among(@lineup.earlier, @lineup.score)
+  if @is_in_doubt(is_placed: true) { return none }
+  placing
+}
+
+// Returns the first day that the claim reaches across. A record, even a tied one, says something
+// about every day back to the first, and so does a placing.
+fn Candidate.reach(self, is_placed: Bool) -> Day {
+  if @standing is :since(rival) and not is_placed { rival.first } else { @first_day }
+}
+
+// Whether the claim would reach across a nearly whole month or year that did as well.
+fn Candidate.is_in_doubt(self, is_placed: Bool) -> Bool {
+  @contest is :period(quality, period)
+    and periods.is_in_doubt(@town.value, quality, period, @reach(is_placed), @today())
+}
+
+fn Candidate.missing(self, is_placed: Bool) -> List<Day> {
+  claim result == missing_days(@town.value, @contest, @reach(is_placed), @today())
+
+  (gauge, today) = (@contest.gauge(), @today())
+  days_where(
+    @reach(is_placed),
+    today,
+    day => @town.value.reading(gauge, day) is none and @contest.covers(day, today),
+  )
+}
+
+fn Candidate.today(self) -> Day { @lineup.today.last }
+
+// What was judged from the lineup is true of the readings themselves.
+proof fn judgment_follows_readings(candidate: Candidate) {
+  spec town = candidate.town.value
+  spec contest = candidate.contest
+  spec today = candidate.lineup.today
+  spec standing = candidate.standing
+  claim every day in candidate.first_day..today.last {
+    if contest.is_reached(town, day, today) {
       standing.rival() is some(rival) and not contest.is_more_recent(day, rival)
     }
   }
 
-  prove every day in town.value.first_day(contest.gauge())..today {
-    if contest.is_exceeded(town.value, day, lineup.today) { standing is :since(_) }
+  claim every day in candidate.first_day..today.last {
+    if contest.is_exceeded(town, day, today) { standing is :since(_) }
   }
 
-  // The rival is one of the lineup's, so the readings bear it out.
-  prove if standing.rival() is some(rival) {
-    contest.is_rival(town.value, rival, lineup.today)
-      and contest.is_reached(town.value, rival.last, lineup.today)
+  claim if standing.rival() is some(rival) {
+    contest.is_rival(town, rival, today) and contest.is_reached(town, rival.last, today)
   }
-
-  // The same storm was as wet yesterday, and doesn't tie its own record today.
-  if standing.rival() is some(rival) and rival.overlaps(lineup.today) { return none }
-  one_in = rarity(lineup.earlier, lineup.score, standing)
-  if one_in < min_rarity { return none }
-
-  // A record, even a tied one, says something about every day back to the first.
-  gauge = contest.gauge()
-  start = if standing is :since(rival) { rival.first } else { town.value.first_day(gauge) }
-  if contest is :period(quality, period)
-      and periods.is_in_doubt(town.value, quality, period, start, today) {
-    return none
-  }
-
-  // A placing can't keep the claim off the list, but it too reaches back to the first day.
-  placing = placing_of(town.value, contest, lineup)
-  proof if contest.has_places() { contests.places_follow_readings(contest, town.value, lineup) }
-  reach = if placing is none { start } else { town.value.first_day(gauge) }
-  missing = days_where(
-    reach,
-    today,
-    day => town.value.reading(gauge, day) is none and contest.covers(day, today),
-  )
-  prove missing == missing_days(town.value, contest, reach, today)
-  Finding { town, contest, today: lineup.today, standing, placing, rarity: one_in, missing }
-}
-
-fn placing_of(town: Town, contest: Contest, lineup: Lineup) -> Placing? {
-  (first, today) = (town.first_day(contest.gauge()), lineup.today.last)
-  if not contest.has_places() or calendar.whole_years(first, today) < min_years_to_place {
-    return none
-  }
-
-  placing = try place_among(lineup.earlier, lineup.score)
-
-  // A nearly whole period from before the rival leaves the claim true, but its place unknown.
-  if contest is :period(quality, period)
-      and periods.is_in_doubt(town, quality, period, first, today) {
-    return none
-  }
-
-  placing
 }
 
 // Whether `filled` differs from the finding's town only on missing days that it doesn't list.
