@@ -19,6 +19,12 @@ pub table Measure | label: Str {
 // What a contest is judged by: one measure, or each day's high and low together.
 pub type Gauge = only(Measure) | high_and_low
 
+// How many figures `Town.reading` adds up for one day.
+pub table figures_per_day(gauge: Gauge) -> Int {
+  :only(_)      => 1
+  :high_and_low => 2
+}
+
 pub table Units | degrees: Str | depth: Str {
   metric        | "°C"         | "mm"
   us            | "°F"         | "in"
@@ -69,6 +75,9 @@ pub fn Series.at(self, day: Int) -> Reading? {
   if @first <= day < @first + @readings.size { @readings[day - @first] } else { none }
 }
 
+// Returns the day after its last reading.
+fn Series.end(self) -> Int { @first + @readings.size }
+
 // Days may come in any order.
 pub fn Series.put(edit self, day: Day, reading: Reading) {
   // No other day gains, loses or changes its reading.
@@ -100,7 +109,7 @@ spec fn reading_at(first: Int, readings: [Reading?], day: Int) -> Reading? {
 
 // Returns the last observed day that isn't after `limit`.
 pub fn Series.latest_day(self, limit: Day) -> Day? {
-  for day in reverse @first..min(@first + @readings.size, limit + 1) {
+  for day in reverse @first..min(@end(), limit + 1) {
     if @at(day) is not none { return day }
   }
 
@@ -145,7 +154,7 @@ fn Town.first_day_with_both(self) -> Day {
   }
 
   start = max(@highs.first, @lows.first)
-  for day in start..@highs.first + @highs.readings.size {
+  for day in start..@end(:high_and_low) {
     if @reading(:high_and_low, day) is not none { return day }
   }
 
@@ -155,8 +164,15 @@ fn Town.first_day_with_both(self) -> Day {
 pub fn Town.has_reading_after(self, gauge: Gauge, day: Day) -> Bool {
   claim result == any later: Int { later > day and @reading(gauge, later) is not none }
 
-  series = @series(if gauge is :only(measure) { measure } else { :high })
-  any later in day + 1..series.first + series.readings.size { @reading(gauge, later) is not none }
+  any later in day + 1..@end(gauge) { @reading(gauge, later) is not none }
+}
+
+// Returns a day from which there are no more readings.
+fn Town.end(self, gauge: Gauge) -> Int {
+  match gauge {
+    :only(measure) => @series(measure).end()
+    :high_and_low => min(@highs.end(), @lows.end())
+  }
 }
 
 // Returns the measures that the town has a reading of, on any day.

@@ -5,7 +5,7 @@ import ./conditions { Condition, hot_threshold }
 import ./contests { Contest }
 import ./extremes { Extreme }
 import ./findings { Finding, missing_days }
-import ./history { Day, Gauge, Measure, Thousandths, Units, date_of }
+import ./history { Day, Gauge, Measure, Thousandths, Units, date_of, figures_per_day }
 import ./periods
 import ./standing { Occasion, Place }
 
@@ -210,7 +210,7 @@ table streak_name(condition: Condition) -> Str {
   :wet   => "wet spell"
 }
 
-fn hot_day(units: Units) -> Text { quantity(hot_threshold(units), :high, units) }
+fn hot_day(units: Units) -> Text { temperature(hot_threshold(units), units) }
 
 // Says what the town had today, as in "a high of 15.2°C".
 fn evidence(finding: Finding) -> Text {
@@ -241,7 +241,7 @@ pub fn amount(finding: Finding, occasion: Occasion) -> Text {
       :streak(_) => result
         == decimal_with_commas(day_count) + if day_count == 1 { " day" } else { " days" }
       :period(:warmest | :coldest, _) =>
-        result == quantity(mean(total, 2 * day_count), :high, finding.town.units)
+        result == temperature(mean(total, 2 * day_count), finding.town.units)
       :extreme(:wet, _, _) | :period(:wettest | :driest, _) => result
         == quantity(total, :rain, finding.town.units)
           + if occasion.is_partial { " or more" } else { "" }
@@ -271,10 +271,11 @@ pub fn amount(finding: Finding, occasion: Occasion) -> Text {
     :period(:driest, _) => quantity(-score, :rain, units)
     :period(:warmest | :coldest, period) => {
       counted = periods.tally(finding.town.value, :high_and_low, period, occasion.last)
-      quantity(mean(counted.total, 2 * counted.observed), :high, units)
+      mean_temperature(counted.total, counted.observed, :high_and_low, units)
     }
     :extreme(extreme, 1, _) => quantity(extreme.sign * score, extreme.measure, units)
-    :extreme(extreme, span, _) => quantity(mean(extreme.sign * score, span), extreme.measure, units)
+    :extreme(extreme, span, _) =>
+      mean_temperature(extreme.sign * score, span, :only(extreme.measure), units)
     :streak(_) => score.with_noun("day", "days")
     :season(race) => {
       reading = finding.reading(occasion.last) else panic("a frost or a hot day was observed")
@@ -287,8 +288,13 @@ pub fn amount(finding: Finding, occasion: Occasion) -> Text {
 pub fn daily_figure(reading: Int, gauge: Gauge, units: Units) -> Text {
   match gauge {
     :only(measure) => quantity(reading, measure, units)
-    :high_and_low => quantity(mean(reading, 2), :high, units)
+    :high_and_low => mean_temperature(reading, 1, gauge, units)
   }
+}
+
+// Takes the total of what `Town.reading` gave for that many days.
+fn mean_temperature(total: Int, days: Int, gauge: Gauge, units: Units) -> Text {
+  temperature(mean(total, days * figures_per_day(gauge)), units)
 }
 
 // Takes and returns thousandths, and rounds to the nearest hundredth.
@@ -303,8 +309,16 @@ fn mean(total: Int, count: Int) -> Int {
 }
 
 pub fn quantity(thousandths: Int, measure: Measure, units: Units) -> Text {
-  digits = Thousandths.units(thousandths).text().without_trailing_zeros()
-  if measure is :rain { "{digits} {units.depth}" } else { "{digits}{units.degrees}" }
+  match measure {
+    :high | :low => temperature(thousandths, units)
+    :rain => "{digits(thousandths)} {units.depth}"
+  }
+}
+
+fn temperature(thousandths: Int, units: Units) -> Text { "{digits(thousandths)}{units.degrees}" }
+
+fn digits(thousandths: Int) -> Text {
+  Thousandths.units(thousandths).text().without_trailing_zeros()
 }
 
 fn when(occasion: Occasion) -> Text {
