@@ -96,7 +96,7 @@ fn days_panel(finding: Finding, occasion: Occasion) {
 fn day_row(finding: Finding, day: Day, is_inside: Bool) {
   ui.row(gap: 1, padding: (1, 0), () => {
     style = if is_inside { styles.of_topic(finding.contest.topic()) } else { styles.muted }
-    ui.label(wording.short_range(day, day).pad_start(11), style: style, width: :fill)
+    ui.label(wording.short_date(day).pad_start(11), style: style, width: :fill)
     if finding.reading(day) is some(reading) {
       ui.label(
         wording.daily_figure(reading, finding.contest.gauge(), finding.town.units),

@@ -54,7 +54,7 @@ test "every day of a rival year can be reached, with the mean of its high and lo
   expect seen.contains("Daily mean")
   for each_day in day("2022-01-01")..=day("2022-12-31") {
     mean = if each_day == day("2022-07-04") { "8.25°C" } else { "8°C" }
-    expect seen.contains(" {wording.short_range(each_day, each_day)} {mean}")
+    expect seen.contains(" {wording.short_date(each_day)} {mean}")
   }
 }
 

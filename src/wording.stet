@@ -25,7 +25,7 @@ pub fn headline(finding: Finding, is_brief: Bool = false) -> Text {
       == if years >= 2 {
         "{name} in {number(years)} years"
       } else if is_brief {
-        "{name} since {short_range(rival.last, rival.last)}"
+        "{name} since {short_date(rival.last)}"
       } else {
         "{name} since {short_range(rival.first, rival.last)}"
       }
@@ -36,9 +36,9 @@ pub fn headline(finding: Finding, is_brief: Bool = false) -> Text {
     :record => "{capitalized(title)} on record"
     :tied(_) => "Ties the {title} on record"
     :since(rival) => {
-      first = if is_brief { rival.last } else { rival.first }
-      reach = in_years(finding, rival) else "since {short_range(first, rival.last)}"
-      "{capitalized(title)} {reach}"
+      if in_years(finding, rival) is some(years) { return "{capitalized(title)} {years}" }
+      since = if is_brief { short_date(rival.last) } else { short_range(rival.first, rival.last) }
+      "{capitalized(title)} since {since}"
     }
   }
 }
@@ -75,7 +75,7 @@ pub fn sentence(finding: Finding) -> Text {
   // Any placing comes straight after those.
   claim if finding.standing is :since(rival) {
     years = years_back(finding, rival)
-    reach = if years >= 2 { " in {number(years)} years," } else { "" }
+    how_long = if years >= 2 { " in {number(years)} years," } else { "" }
     figure = if finding.contest is :season(_) { "" } else { "the {amount(finding, rival)} of " }
     placing = if finding.placing is some(own) {
       rank = match own.place {
@@ -90,7 +90,8 @@ pub fn sentence(finding: Finding) -> Text {
       ""
     }
 
-    result == "{opening(finding)}, its {name}{reach} since {figure}{dates(rival)}{placing}{ending}"
+    result
+      == "{opening(finding)}, its {name}{how_long} since {figure}{dates(rival)}{placing}{ending}"
   }
 
   statement = "{opening(finding)}, {comparison(finding)}"
@@ -121,17 +122,15 @@ fn extent(finding: Finding) -> Text {
 }
 
 fn comparison(finding: Finding) -> Text {
-  claim if finding.standing is :tied(_) { result.starts_with("which ties its ") }
-
   title = superlative(finding)
   match finding.standing {
     :record => "its {title} {on_record(finding)}, {extent(finding)}"
     :tied(rival) =>
       "which ties its {title} {on_record(finding)}, last reached {when(rival)}, {extent(finding)}"
     :since(rival) => {
-      reach = if in_years(finding, rival) is some(years) { " {years}," } else { "" }
+      how_long = if in_years(finding, rival) is some(years) { " {years}," } else { "" }
       feat = if finding.contest is :season(_) { "" } else { "the {amount(finding, rival)} of " }
-      "its {title}{reach} since {feat}{dates(rival)}{placing_clause(finding)}"
+      "its {title}{how_long} since {feat}{dates(rival)}{placing_clause(finding)}"
     }
   }
 }
@@ -350,27 +349,33 @@ spec fn full_date(date: time.Date) -> [u8] {
   "{date.day} {time.month_names[date.month - 1]} {date.year}"
 }
 
-pub fn long_date(day: Day) -> Text { date_range(day, day, " to ", month_name) }
+// Returns "5 October 2017".
+pub fn long_date(day: Day) -> Text { one_date(date_of(day), month_name) }
+
+// Returns "5 Oct 2017".
+pub fn short_date(day: Day) -> Text { one_date(date_of(day), short_month_name) }
 
 // Returns "3–5 Oct 2017".
-pub fn short_range(first: Day, last: Day) -> Text {
-  date_range(first, last, "–", date => month_name(date).first_bytes(3))
+pub fn short_range(first: Day, last: Day) -> Text { date_range(first, last, "–", short_month_name) }
+
+fn one_date(date: time.Date, month: fn(time.Date) -> Text) -> Text {
+  "{date.day} {month(date)} {date.year}"
 }
 
 // Leaves out the parts of the first date that the last repeats.
 fn date_range(first_day: Day, last_day: Day, joiner: Str, month: fn(time.Date) -> Text) -> Text {
   (first, last) = (date_of(first_day), date_of(last_day))
-  end = "{last.day} {month(last)} {last.year}"
+  end = one_date(last, month)
   if first == last { return end }
-  if first.year != last.year {
-    return "{first.day} {month(first)} {first.year}{joiner}{end}"
-  }
+  if first.year != last.year { return "{one_date(first, month)}{joiner}{end}" }
 
   if first.month != last.month { return "{first.day} {month(first)}{joiner}{end}" }
   "{first.day}{joiner}{end}"
 }
 
 fn month_name(date: time.Date) -> Text { time.month_names[date.month - 1] }
+
+fn short_month_name(date: time.Date) -> Text { month_name(date).first_bytes(3) }
 
 fn number(count: Int) -> Text {
   claim result == match count {
