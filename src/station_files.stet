@@ -4,11 +4,12 @@ import printf
 import time
 import unicode
 import ./history { Day, Measure, Reading, Thousandths, Town, Units, date_of }
+import ./town_names { matching_key, sorting_key }
 import ./wording { quantity }
 
 pub data BadLine { line: Int, reason: Text }
 
-// The towns read so far, by `town_key`.
+// The towns read so far, by `matching_key`.
 pub type Archive { units: Units, towns: Map<Text, Town> }
   claim every _, town in @towns { has_no_low_above_high(town) }
 
@@ -24,8 +25,6 @@ const codes_within_range: List<Int> = [
 ]
 
 const spans_lines = "a cell spans lines, since its quote isn't closed on this one"
-
-const dot_above: Char = '\u{307}'
 
 // Where each kind of cell is in a row.
 type Columns { date: Int, town: Int?, station: Int?, measures: List<(Measure, Int)> }
@@ -67,13 +66,13 @@ fn next_row(edit reader: csv.Reader, text: Str) -> Bool {
   has_row
 }
 
-// Returns the towns in alphabetical order.
+// Returns the towns in the order of `sorting_key`.
 pub fn Archive.into_towns(take self) -> List<Town> {
   claim every town in result { has_no_low_above_high(town) }
 
   var towns = List<Town>()
   for _, town in take @towns { towns.push(town) }
-  towns.sort_by(town => unicode.name_key(town.name))
+  towns.sort_by(town => sorting_key(town.name))
   towns
 }
 
@@ -134,23 +133,7 @@ fn Archive.add_town(edit self, written_name: Str, line: Int) -> edit Town fails 
   if name.is_empty() { fail BadLine { line, reason: "the town is blank" } }
 
   units = @units
-  @towns.get_or_insert_by(town_key(name), () => Town(printf.replace_control_chars(name), units))
-}
-
-// Turkish pairs I with ı and İ with i, which `name_key` doesn't, so here all four are one letter.
-fn town_key(name: Str) -> Text {
-  key = unicode.name_key(name)
-  if not key.chars.any(char => char == 'ı' or char == dot_above) { return key }
-
-  // In the key, İ is an i with a dot among its accents.
-  var merged = "", is_on_i = false
-  for char in unicode.nfd(key).chars {
-    if unicode.is_letter(char) { is_on_i = char is 'i' | 'ı' }
-    if is_on_i and char == dot_above { continue }
-    merged.push_char(if char == 'ı' { 'i' } else { char })
-  }
-
-  unicode.nfc(merged)
+  @towns.get_or_insert_by(matching_key(name), () => Town(printf.replace_control_chars(name), units))
 }
 
 // A town has one station, so that no record is set against another site's history.
