@@ -26,6 +26,9 @@ const codes_within_range: List<Int> = [
 
 const spans_lines = "a cell spans lines, since its quote isn't closed on this one"
 
+// What the whole file lacks is reported on this line, even if blank ones come before the headings.
+const top_of_file = 1
+
 // Where each kind of cell is in a row.
 type Columns { date: Int, town: Int?, station: Int?, measures: List<(Measure, Int)> }
 
@@ -40,7 +43,7 @@ pub fn Archive.add_file(edit self, text: Str, default_town: Str) {
   columns = find_columns(headings, reader.line)
 
   // A file with no rows still stands for its town, which hasn't reported.
-  if columns.town is none { _ = @add_town(default_town, 1) }
+  if columns.town is none { _ = @add_town(default_town, top_of_file) }
   while next_row(edit reader, text) {
     if reader.row.size != headings.size {
       fail BadLine { line: reader.line, reason: "{csv.ErrorKind.wrong_cell_count.message()}" }
@@ -54,8 +57,8 @@ pub fn Archive.add_file(edit self, text: Str, default_town: Str) {
 // The first such cell starts on the line that its row does.
 fn next_row(edit reader: csv.Reader, text: Str) -> Bool {
   has_row = reader.next() catch e {
-    last_line = if e.kind is :unclosed_quote { text.lines().size } else { e.line }
-    reason: Text = if last_line > reader.line { spans_lines } else { "{e.kind.message()}" }
+    has_spanned = line_reached(e, text) > reader.line
+    reason: Text = if has_spanned { spans_lines } else { "{e.kind.message()}" }
     fail BadLine { line: reader.line, reason }
   }
 
@@ -64,6 +67,12 @@ fn next_row(edit reader: csv.Reader, text: Str) -> Bool {
   }
 
   has_row
+}
+
+// Returns the line that the reader had got to when it failed. A quote that's never closed is
+// reported where it opens, though its cell runs to the end of the text.
+fn line_reached(error: csv.ParseError, text: Str) -> Int {
+  if error.kind is :unclosed_quote { text.lines().size } else { error.line }
 }
 
 // Returns the towns in the order of `sorting_key`.
@@ -87,19 +96,24 @@ fn usual_heading(heading: Str) -> Text {
   }
 }
 
-fn find_columns(headings: [Text], line: Int) -> Columns {
-  date = find_column(headings, "date", line)
-    else fail BadLine { line: 1, reason: "there's no date column" }
+fn find_columns(headings: [Text], headings_line: Int) -> Columns {
+  date = find_column(headings, "date", headings_line)
+    else fail BadLine { line: top_of_file, reason: "there's no date column" }
   measures = Measure.all.filter_map(
-    measure => find_column(headings, measure.label, line).map(at => (measure, at))
+    measure => find_column(headings, measure.label, headings_line).map(at => (measure, at))
   )
   if measures.is_empty() {
-    fail BadLine { line: 1, reason: "there's no high, low or rain column" }
+    fail BadLine { line: top_of_file, reason: "there's no high, low or rain column" }
   }
 
   // A station's id names the town if nothing else does, or stations would be mixed up.
-  station = find_column(headings, "station", line)
-  Columns { date, town: find_column(headings, "town", line) else station, station, measures }
+  station = find_column(headings, "station", headings_line)
+  Columns {
+    date,
+    town: find_column(headings, "town", headings_line) else station,
+    station,
+    measures,
+  }
 }
 
 fn find_column(headings: [Text], name: Str, line: Int) -> Int? {

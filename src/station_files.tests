@@ -252,6 +252,11 @@ test "a doubled column is refused on the line that the headings are on" {
   expect refusal("\n\ndate,low,low\n") == "3: there's more than one low column"
 }
 
+test "a column that's absent is refused on line 1, wherever the headings are" {
+  expect refusal("\n\nlow\n") == "1: there's no date column"
+  expect refusal("\n\ndate\n") == "1: there's no high, low or rain column"
+}
+
 // What an unused column may hold, and whether it opens a quote that its line doesn't close.
 table Note          | cell: Str              | is_good: Bool | spans_lines: Bool {
   blank             | ""                     | true          | false
