@@ -268,8 +268,8 @@ proof fn scaling_keeps_order(a: Int, m: Int, b: Int, n: Int) {
   // Rounding down loses less than m * n from each cross product, once that's scaled. Unequal cross
   // products are at least `mean_scale` apart, which is no less.
   prove q * m <= a * mean_scale < (q + 1) * m
-  prove r * n <= b * mean_scale < (r + 1) * n
-  prove q * m * n <= a * n * mean_scale < (q + 1) * m * n
+  prove r * n <= b * mean_scale < (r + 1) * n              // Each mean was rounded down.
+  prove q * m * n <= a * n * mean_scale < (q + 1) * m * n  // This is the first, cross-multiplied.
   prove r * m * n <= b * m * mean_scale < (r + 1) * m * n  // The same goes for the other mean.
   prove 1 <= m * n <= mean_scale                           // This is why the scale is 366 squared.
 }
